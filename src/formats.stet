@@ -1,0 +1,82 @@
+// How a field's value is stored and shown, and which values it may have.
+//
+// A value is a whole number of the format's smallest unit, so 21.5 is 215 if there's one decimal.
+import decimal
+import ./bits { Width }
+
+// Every value that the widest field can hold, whether it's signed or not.
+pub type Value = Int where -(1 << 31) <= it < 1 << 32
+pub type Step = Int where 1 <= it < 1 << 32
+pub type Decimals = Int where 0 <= it <= 9
+
+pub data Format {
+  width: Width,
+  minimum: Value,
+  maximum: Value,
+  step: Step = 1,
+  decimals: Decimals = 0,
+  unit: Text = "",
+} where minimum <= maximum, fits(width, minimum, maximum)
+
+pub table Violation | description: Str {
+  out_of_range      | "out of range"
+  off_step          | "off step"
+}
+
+// A range that has negative values is stored in two's complement. Any other is unsigned.
+pub fn fits(width: Width, minimum: Value, maximum: Value) -> Bool {
+  if minimum < 0 {
+    -(1 << (width - 1)) <= minimum and maximum < 1 << (width - 1)
+  } else {
+    maximum < 1 << width
+  }
+}
+
+// Whether a value is in the range, and a whole number of steps above the minimum.
+pub spec fn Format.allows(self, value: Int) -> Bool {
+  @minimum <= value <= @maximum and (value - @minimum) % @step == 0
+}
+
+pub fn Format.violation(self, value: Int) -> Violation? {
+  claim (result is none) == @allows(value)
+  claim (result == :out_of_range) == (value < @minimum or value > @maximum)
+
+  if value < @minimum or value > @maximum { return :out_of_range }
+  if (value - @minimum) % @step != 0 { return :off_step }
+  none
+}
+
+// The value that a field's bits stand for, given the unsigned number that they spell.
+pub spec fn Format.meaning(self, stored: Int) -> Int {
+  if @minimum < 0 and 2 * stored >= 1 << @width { stored - (1 << @width) } else { stored }
+}
+
+pub fn Format.decode(self, stored: Int) -> Int {
+  require 0 <= stored < 1 << @width
+
+  claim result == @meaning(stored)
+
+  has_sign_bit = @minimum < 0 and stored >= 1 << (@width - 1)
+  if has_sign_bit { stored - (1 << @width) } else { stored }
+}
+
+pub fn Format.encode(self, value: Int) -> Int {
+  require @minimum <= value <= @maximum
+
+  claim 0 <= result < 1 << @width
+  claim @meaning(result) == value
+
+  if value < 0 { value + (1 << @width) } else { value }
+}
+
+// Writes a value with its decimals and its unit, as in "21.5°C".
+pub fn Format.show(self, value: Int) -> Text { decimal.text(value, @decimals) + @unit }
+
+// Reads a value, with or without its unit. Returns none if it would have to be rounded.
+pub fn Format.parse(self, text: Str) -> Int? { decimal.read(text.trim_suffix(@unit), @decimals) }
+
+// Describes the values that are allowed, as in "16.0°C to 30.0°C in steps of 0.5°C".
+pub fn Format.show_range(self) -> Text {
+  range = "{@show(@minimum)} to {@show(@maximum)}"
+  if @step == 1 and @decimals == 0 { range } else { "{range} in steps of {@show(@step)}" }
+}
