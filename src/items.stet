@@ -1,0 +1,101 @@
+// Splits a descriptor's bytes into items. README.md describes the encoding.
+import cursor { Cursor }
+import ./bits { Width }
+import ./formats { Decimals, Step, Value }
+import ./layouts { Role }
+
+// In the low half of an item's first byte, this means that the next byte has the data's size.
+const size_follows = 15
+
+// The largest Value takes five bytes, since it has a sign.
+const max_number_bytes = 5
+
+// A change to one of the settings that declarations share.
+pub type Shared =
+  | report(u8)
+  | width(Width)
+  | minimum(Value)
+  | maximum(Value)
+  | step(Step)
+  | decimals(Decimals)
+  | unit(Text)
+
+pub type Item = set(Shared) | save | restore | name(Text) | padding(u16) | field(Role) | end
+
+pub table BadItem | message: Str {
+  truncated       | "the descriptor stops before its end item"
+  unknown_tag     | "the item's tag is unknown"
+  unexpected_data | "this item takes no data"
+  long_number     | "a number takes at most 5 bytes"
+  bad_report      | "a report number is from 0 to 255"
+  bad_width       | "a width is from 1 to 32 bits"
+  bad_bound       | "a minimum or maximum is from -2147483648 to 4294967295"
+  bad_step        | "a step is from 1 to 4294967295"
+  bad_decimals    | "a field has from 0 to 9 decimals"
+  bad_padding     | "padding is from 0 to 65535 bits"
+  bad_name        | "a name is an ASCII letter and then letters, digits, _ or -"
+  bad_unit        | "a unit is printable UTF-8 with no spaces, and doesn't begin with a digit or a point"
+}
+
+// Reads the next item.
+pub fn read(edit input: Cursor) -> Item {
+  (tag, data) = split(edit input) catch _ { fail BadItem.truncated }
+  match tag {
+    0x1 => :set(:report(u8.of(unsigned(data)) else fail BadItem.bad_report))
+    0x2 => :set(:width(Width.of(unsigned(data)) else fail BadItem.bad_width))
+    0x3 => :set(:minimum(Value.of(signed(data)) else fail BadItem.bad_bound))
+    0x4 => :set(:maximum(Value.of(signed(data)) else fail BadItem.bad_bound))
+    0x5 => :set(:step(Step.of(unsigned(data)) else fail BadItem.bad_step))
+    0x6 => :set(:decimals(Decimals.of(unsigned(data)) else fail BadItem.bad_decimals))
+    0x7 => :set(:unit(unit(data) else fail BadItem.bad_unit))
+    0x8 => without_data(:save, data)
+    0x9 => without_data(:restore, data)
+    0xa => :name(name(data) else fail BadItem.bad_name)
+    0xb => :padding(u16.of(unsigned(data)) else fail BadItem.bad_padding)
+    0xc => without_data(:field(:status), data)
+    0xd => without_data(:field(:setting), data)
+    0xe => without_data(:end, data)
+    else => fail BadItem.unknown_tag
+  }
+}
+
+// Returns the next item's tag and data.
+fn split(edit input: Cursor) -> (u8, [u8]) {
+  first = input.u8()
+  short_size = first & 0x0f
+  size = if short_size == size_follows { input.u8() } else { short_size }
+  (first >> 4, input.bytes(size))
+}
+
+fn without_data(take item: Item, data: [u8]) -> Item {
+  if not data.is_empty() { fail BadItem.unexpected_data }
+  item
+}
+
+fn unsigned(data: [u8]) -> Int {
+  if data.size > max_number_bytes { fail BadItem.long_number }
+  var number = 0
+  for byte in reverse data { number = number * 256 + byte }
+  number
+}
+
+fn signed(data: [u8]) -> Int {
+  number = unsigned(data)
+  if data.last() is some(top) and top >= 0x80 { number - (1 << (8 * data.size)) } else { number }
+}
+
+// A name has to be usable as NAME=VALUE on a command line, without looking like an option.
+fn name(data: [u8]) -> Text? {
+  first = try data.first()
+  is_valid =
+    first.is_letter() and data.all(byte => byte.is_letter() or byte.is_digit() or byte is '_' | '-')
+  if is_valid { try data.utf8() } else { none }
+}
+
+// A unit is printed right after a number, so it mustn't read as more digits or as the next field.
+fn unit(data: [u8]) -> Text? {
+  text = try data.utf8()
+  if data.first() is some('0'..='9' | '.') { return none }
+  if text.chars.any(char => char.is_space() or char.is_unsafe_to_print()) { return none }
+  text
+}
