@@ -1,0 +1,157 @@
+// Works out the layout of each report from a descriptor's items.
+import cursor
+import ./bits { Width }
+import ./formats { Decimals, Format, Step, Value }
+import ./items { BadItem, Item, Shared }
+import ./layouts { Field, Layout, Role }
+
+// A model's layouts by report number, in the order that the descriptor first uses them.
+pub type Model = Map<u8, Layout>
+
+// The offset is where the item at fault begins.
+pub data BadDescriptor { offset: Size, reason: Text }
+
+BadDescriptor is Shown {
+  fn text(self) -> Text { "descriptor byte {@offset}: {@reason}" }
+}
+
+table BadDeclaration | message: Str {
+  no_report          | "no report number has been set"
+  no_width           | "no width has been set"
+  no_maximum         | "no maximum has been set"
+  empty_range        | "the minimum is above the maximum"
+  too_narrow         | "the range doesn't fit the width"
+  no_name            | "the field has no name"
+  unused_name        | "the name before this item has no field"
+  repeated_name      | "another field has the same name"
+  nothing_saved      | "there are no saved settings to restore"
+}
+
+// The settings that declarations share.
+data Settings {
+  report: u8? = none,
+  width: Width? = none,
+  minimum: Value = 0,
+  maximum: Value? = none,
+  step: Step = 1,
+  decimals: Decimals = 0,
+  unit: Text = "",
+}
+
+// The name is kept outside the settings, so that a restore can't bring a used one back.
+type Builder {
+  settings: Settings = Settings {},
+  saved: List<Settings> = [],
+  name: Text? = none,
+  used_names: Set<Text> = Set(),
+  model: Model = Map(),
+}
+
+pub fn parse(bytes: [u8]) -> Model {
+  var input = cursor.new(bytes), builder = Builder {}, has_ended = false
+  while not has_ended {
+    offset = input.position()
+    item = items.read(edit input) catch e { fail BadDescriptor { offset, reason: e.message } }
+    builder.apply(item) catch e { fail BadDescriptor { offset, reason: e.message } }
+    has_ended = item is :end
+  }
+
+  if not input.is_at_end() {
+    fail BadDescriptor { offset: input.position(), reason: "there's more after the end item" }
+  }
+
+  builder.model
+}
+
+fn Builder.apply(edit self, item: Item) {
+  // Shared settings last until they're changed or restored.
+  claim if succeeds {
+    match item {
+      :set(change) => @settings == (old @settings).after(change) and @saved == old @saved
+      :save => @settings == old @settings and @saved == old @saved + [@settings]
+      :restore => old @saved == @saved + [@settings]
+      else => @settings == old @settings and @saved == old @saved
+    }
+  }
+
+  // A name waits for the next field, which uses it up.
+  claim if succeeds {
+    match item {
+      :name(name) => old @name is none and @name == name
+      :field(_) => old @name is not none and @name is none
+      else => @name == old @name
+    }
+  }
+
+  match item {
+    :set(change) => @settings = @settings.after(change)
+    :save => @saved.push(@settings)
+    :restore => @settings = @saved.pop() else fail BadDeclaration.nothing_saved
+    :field(role) => @declare(role)
+    :name(_) | :padding(_) | :end if @name is not none => fail BadDeclaration.unused_name
+    :name(name) => @name = name
+    :padding(bit_count) => {
+      report = @settings.report else fail BadDeclaration.no_report
+      @model.get_or_insert(report, Layout.new()).add_padding(bit_count)
+    }
+    :end => {}
+  }
+}
+
+fn Builder.declare(edit self, role: Role) {
+  // The report's new last field has the waiting name and the current settings.
+  claim if succeeds {
+    @settings.report is some(report)
+      and @model.get(report) is some(layout)
+      and layout.fields.last() is some(field)
+      and field.name == old @name
+      and field.role == role
+      and @settings.describe(field.format)
+  }
+
+  name = @name.take() else fail BadDeclaration.no_name
+  report = @settings.report else fail BadDeclaration.no_report
+  format = @settings.format()
+  if @used_names.has(name) { fail BadDeclaration.repeated_name }
+  @model.get_or_insert(report, Layout.new()).add_field(name, role, format)
+  @used_names.add(name)
+}
+
+fn Settings.after(self, change: Shared) -> Settings {
+  // An item changes its own setting, and no other.
+  claim result.report == if change is :report(report) { some(report) } else { @report }
+  claim result.width == if change is :width(width) { some(width) } else { @width }
+  claim result.minimum == if change is :minimum(minimum) { minimum } else { @minimum }
+  claim result.maximum == if change is :maximum(maximum) { some(maximum) } else { @maximum }
+  claim result.step == if change is :step(step) { step } else { @step }
+  claim result.decimals == if change is :decimals(decimals) { decimals } else { @decimals }
+  claim result.unit == if change is :unit(unit) { unit } else { @unit }
+
+  match change {
+    :report(report) => Settings { ..self, report }
+    :width(width) => Settings { ..self, width }
+    :minimum(minimum) => Settings { ..self, minimum }
+    :maximum(maximum) => Settings { ..self, maximum }
+    :step(step) => Settings { ..self, step }
+    :decimals(decimals) => Settings { ..self, decimals }
+    :unit(unit) => Settings { ..self, unit }
+  }
+}
+
+// The settings only have to agree with each other when a field uses them.
+fn Settings.format(self) -> Format {
+  width = @width else fail BadDeclaration.no_width
+  maximum = @maximum else fail BadDeclaration.no_maximum
+  if @minimum > maximum { fail BadDeclaration.empty_range }
+  if not formats.fits(width, @minimum, maximum) { fail BadDeclaration.too_narrow }
+  Format { width, minimum: @minimum, maximum, step: @step, decimals: @decimals, unit: @unit }
+}
+
+spec fn Settings.describe(self, format: Format) -> Bool {
+  @width == format.width
+    and @minimum == format.minimum
+    and @maximum == format.maximum
+    and @step == format.step
+    and @decimals == format.decimals
+    and @unit == format.unit
+}

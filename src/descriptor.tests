@@ -1,0 +1,74 @@
+import ./helpers { bytes_of }
+
+// Report 1, with fields that are 4 bits wide and go up to 9.
+const start: Str = "11 01  21 04  41 09"
+
+fn fields(hex: Str, report: u8 = 1) -> List<Field> { parse(bytes_of(hex))[report].fields }
+
+fn fault(hex: Str) -> Text {
+  _ = parse(bytes_of(hex)) catch e { return "{e}" }
+  "accepted"
+}
+
+test "shared settings last until they're changed" {
+  found = fields("{start} 31 01 51 02 61 01 71 56  a1 61 c0  a1 62 d0  21 05  a1 63 d0  e0")
+  format = Format { width: 4, minimum: 1, maximum: 9, step: 2, decimals: 1, unit: "V" }
+  expect found == [
+    Field { name: "a", role: :status, offset: 0, format },
+    Field { name: "b", role: :setting, offset: 4, format },
+    Field { name: "c", role: :setting, offset: 8, format: Format { ..format, width: 5 } },
+  ]
+}
+
+test "saves nest, and a restore leaves the fields where they are" {
+  found = fields("{start} 80 21 05 80 21 06  a1 61 c0  90  a1 62 c0  90  a1 63 c0  e0")
+  expect found.map(field => (field.offset, field.format.width)) == [(0, 6), (6, 5), (11, 4)]
+}
+
+test "a restore brings back every shared setting, including the report number" {
+  hex = "{start} a1 61 c0  80 12 02 00 21 08 31 ff 41 07 51 02 61 01 71 56 a1 62 c0 90  a1 63 c0 e0"
+  format = Format { width: 4, minimum: 0, maximum: 9 }
+  expect fields(hex).map(field => (field.offset, field.format)) == [(0, format), (4, format)]
+  expect fields(hex, 2).map(field => (field.offset, field.name[..])) == [(0, "b")]
+}
+
+test "padding moves the next field along, and leaves the width alone" {
+  found = fields("{start} b1 03  a1 61 c0  e0")
+  expect found.map(field => (field.offset, field.format.width)) == [(3, 4)]
+}
+
+test "a name is for one field only, whatever is saved and restored" {
+  expect fault("{start} a1 61 c0 c0 e0") == "descriptor byte 9: the field has no name"
+  expect fault("{start} a1 61 80 c0 90 c0 e0") == "descriptor byte 11: the field has no name"
+  expect fields("{start} 80 a1 61 90 c0 e0").map(field => field.name[..]) == ["a"]
+  expect fault("{start} a1 61 c0 11 02 a1 61 c0 e0")
+    == "descriptor byte 13: another field has the same name"
+  expect fault("{start} a1 61 " + each("a1 62 c0 e0", "b1 01 c0 e0", "e0"))
+    == "descriptor byte 8: the name before this item has no field"
+}
+
+test "a field needs settings that are complete and agree" {
+  expect fault("21 04 41 09 a1 61 c0 e0") == "descriptor byte 6: no report number has been set"
+  expect fault("b1 01 e0") == "descriptor byte 0: no report number has been set"
+  expect fault("11 01 41 09 a1 61 c0 e0") == "descriptor byte 6: no width has been set"
+  expect fault("11 01 21 04 a1 61 c0 e0") == "descriptor byte 6: no maximum has been set"
+  expect fault("{start} 31 0a a1 61 c0 e0")
+    == "descriptor byte 10: the minimum is above the maximum"
+  expect fault("{start} 31 ff a1 61 c0 e0") == "descriptor byte 10: the range doesn't fit the width"
+  expect fault("{start} 31 0a 31 00 a1 61 c0 e0") == "accepted"
+}
+
+test "a restore needs a save, but a save needs no restore" {
+  expect fault("80 90 90 e0") == "descriptor byte 2: there are no saved settings to restore"
+  expect fault("80 e0") == "accepted"
+}
+
+test "a descriptor that's cut short anywhere, or runs on, is refused" {
+  whole = bytes_of("{start} a2 61 62 c0 a1 63 d0 e0")
+  expect parse(whole[..each(0..whole.size)]) fails BadDescriptor {
+    reason: "the descriptor stops before its end item",
+    ..,
+  }
+
+  expect fault("e0 e0") == "descriptor byte 1: there's more after the end item"
+}
