@@ -1,0 +1,17 @@
+// The text that the commands print.
+import unicode
+import ./layouts { Field, Layout }
+
+// A heading, and then a row for each field.
+pub fn layout_lines(report: u8, layout: Layout) -> List<Text> {
+  rows = layout.fields.map(field_row)
+  var lines: List<Text> = ["report {report}: {layout.byte_count().with_noun("byte")}"]
+  for row in unicode.format_table(rows, []).lines() { lines.push("  {row}") }
+  lines
+}
+
+fn field_row(field: Field) -> List<Text> {
+  last = field.end() - 1
+  place = if last == field.offset { "bit {last}" } else { "bits {field.offset}-{last}" }
+  [place, field.name, field.role.name, field.format.show_range()]
+}
