@@ -38,6 +38,16 @@ pub fn Capture.read_model(edit self) -> Model {
   }
 }
 
+// A second descriptor may be another model's, so the reports after it can't be read as this one's.
+pub fn Capture.next_report(edit self) -> Line? {
+  line = try @next_line()
+  if line.kind is :descriptor {
+    fail fault(line.number, "a descriptor can't follow a report, since a capture is one connection")
+  }
+
+  line
+}
+
 // Returns the next line that isn't blank or just a comment.
 fn Capture.next_line(edit self) -> Line? {
   if @ahead.take() is some(line) { return line }

@@ -15,3 +15,15 @@ fn field_row(field: Field) -> List<Text> {
   place = if last == field.offset { "bit {last}" } else { "bits {field.offset}-{last}" }
   [place, field.name, field.role.name, field.format.show_range()]
 }
+
+// A value that breaks the model's own limits is shown as it was sent, with a remark.
+pub fn status_line(report: u8, layout: Layout, payload: [u8]) -> Text {
+  var line = "report {report}:"
+  for field in layout.fields {
+    value = field.read(payload)
+    line.add(" {field.name}={field.format.show(value)}")
+    if field.format.violation(value) is some(violation) { line.add(" ({violation.description})") }
+  }
+
+  line
+}

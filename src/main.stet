@@ -4,14 +4,17 @@ import io
 import system
 import ./capture { BadCapture, Capture }
 import ./display
+import ./session { Session }
 
 // Works with a capture of an appliance's connection: its descriptor, and then its status reports.
 // Give - as the capture to read standard input.
 type Command =
   | layout(capture: cli.FileOrDash)  // print where each field lies, and the values it may have
+  | decode(capture: cli.FileOrDash)  // print the values in each report
 
 Command is cli.Cli
 
+const damaged_report: u8 = 1
 const bad_input: u8 = 2
 
 fn main() -> u8 {
@@ -29,6 +32,7 @@ fn main() -> u8 {
 fn run(command: Command) -> u8 {
   match command {
     :layout(file) => print_layouts(open(file))
+    :decode(file) => print_reports(open(file))
   }
 }
 
@@ -38,6 +42,27 @@ fn print_layouts(take input: Capture) -> u8 {
   }
 
   0
+}
+
+fn print_reports(take input: Capture) -> u8 {
+  var appliance = Session.new(input.read_model()), exit_code = u8(0)
+  while input.next_report() is some(line) {
+    if receive(edit appliance, line) is some(report) {
+      Console.print(display.status_line(report, appliance.model[report], appliance.latest[report]))
+    } else {
+      exit_code = damaged_report
+    }
+  }
+
+  exit_code
+}
+
+// Returns the report's number. If it's damaged, says so and returns none.
+fn receive(edit appliance: Session, line: capture.Line) -> u8? {
+  appliance.receive(line.bytes) catch damage {
+    complain("line {line.number}: {damage}")
+    return none
+  }
 }
 
 fn open(file: cli.FileOrDash) -> Capture { Capture.new(io.reader_or_stdin(file.path())) }

@@ -25,6 +25,9 @@ echo 'report 01 f3' >> capture
 expect_exit 0 layout capture
 expect_output 'report 1: 1 byte' '  bits 0-3  a  setting  0 to 9'
 
+expect_exit 0 decode - < capture
+expect_output 'report 1: a=3'
+
 expect_exit 2 layout missing
 grep -q 'no such file or folder' err
 
