@@ -29,6 +29,25 @@ pub fn Field.read(self, payload: [u8]) -> Int {
   @format.decode(bits.read(payload, @offset, @format.width))
 }
 
+pub fn Field.write(self, edit payload: [u8], value: Int) {
+  require @end() <= 8 * payload.size
+  proved require @format.allows(value)
+
+  claim @value_in(payload) == value
+  claim every position in 0..8 * payload.size {
+    @offset <= position < @end() or bits.bit(payload, position) == bits.bit(old payload, position)
+  }
+
+  // So a field that was written earlier keeps its value.
+  claim every other: Field {
+    if other.end() <= @offset { other.value_in(payload) == other.value_in(old payload) }
+  } by {
+    proof bits.same_bits_same_number(payload, old payload, other.offset, other.format.width)
+  }
+
+  bits.write(edit payload, @offset, @format.width, @format.encode(value))
+}
+
 pub fn Layout.new() -> Layout { Layout {} }
 
 // The size of the payload, whose last byte may have unused bits.

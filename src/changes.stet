@@ -1,0 +1,77 @@
+// Turns the settings that an engineer asks for into commands.
+import ./bits
+import ./layouts { Field, Layout }
+
+// The value that's wanted for each name, as the engineer wrote it.
+pub type Wanted = Map<Text, Text>
+
+pub type Refusal = read_only(name: Text) | not_allowed(Field, value: Text)
+
+pub Refusal is Shown {
+  fn text(self) -> Text {
+    match self {
+      :read_only(name) => "{name} is a status, and can't be set"
+      :not_allowed(field, value) =>
+        "{field.name} can't be \"{value}\": this model takes {field.format.show_range()}"
+    }
+  }
+}
+
+// Whether a field can be changed to the value in this text.
+spec fn accepts(field: Field, text: Str) -> Bool {
+  field.role is :setting and field.format.parse(text) is some(value) and field.format.allows(value)
+}
+
+spec fn accepts_all(layout: Layout, wanted: Wanted) -> Bool {
+  every field in layout.fields {
+    if wanted.get(field.name) is some(text) { accepts(field, text) }
+  }
+}
+
+// Whether the payload gives each of these fields the value that's wanted for it, if there's one.
+spec fn has_wanted_values(fields: [Field], wanted: Wanted, payload: [u8]) -> Bool {
+  every field in fields {
+    if wanted.get(field.name) is some(text) { field.format.parse(text) == field.value_in(payload) }
+  }
+}
+
+// Whether the payload differs from the latest one only inside the fields that were asked for.
+spec fn keeps_other_bits(layout: Layout, wanted: Wanted, latest: [u8], payload: [u8]) -> Bool {
+  payload.size == latest.size and every position in 0..8 * latest.size {
+    bits.bit(payload, position) == bits.bit(latest, position) or any field in layout.fields {
+      wanted.has(field.name) and field.offset <= position < field.end()
+    }
+  }
+}
+
+// Returns the latest payload with the wanted values in it. Names from other reports are ignored.
+fn changed_payload(layout: Layout, wanted: Wanted, latest: [u8]) -> List<u8> {
+  require latest.size == layout.byte_count()
+
+  claim succeeds == accepts_all(layout, wanted)
+  claim if succeeds { has_wanted_values(layout.fields, wanted, result) }
+  claim if succeeds { keeps_other_bits(layout, wanted, latest, result) }
+
+  var payload = copy latest
+  for at, field in layout.fields {
+    invariant has_wanted_values(layout.fields[..at], wanted, payload)
+    invariant keeps_other_bits(layout, wanted, latest, payload)
+
+    text = wanted.get(field.name) else continue
+    field.write(edit payload, accepted_value(field, text))
+  }
+
+  payload
+}
+
+fn accepted_value(field: Field, text: Str) -> Int {
+  claim succeeds == accepts(field, text)
+  claim if succeeds {
+    field.format.parse(text) == result and field.format.allows(result)
+  }
+
+  if field.role is :status { fail Refusal.read_only(field.name) }
+  value = field.format.parse(text) else fail Refusal.not_allowed(field, text)
+  if field.format.violation(value) is not none { fail Refusal.not_allowed(field, text) }
+  value
+}

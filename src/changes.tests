@@ -1,0 +1,32 @@
+import ./formats { Format }
+
+// Bit 0 is power, bits 1 to 3 are padding, bits 4 to 11 are target, and bits 12 to 15 are fault.
+fn change(pairs: [(Text, Text)], latest: [u8]) -> List<u8> {
+  var layout = Layout.new()
+  layout.add_field("power", :setting, Format { width: 1, minimum: 0, maximum: 1 })
+  layout.add_padding(3)
+  layout.add_field("target", :setting, Format { width: 8, minimum: -25, maximum: 25, step: 5 })
+  layout.add_field("fault", :status, Format { width: 4, minimum: 0, maximum: 3 })
+  changed_payload(layout, Map.of_pairs(pairs), latest)
+}
+
+test "a change keeps padding, and even values that are out of range" {
+  expect change([("power", "0")], [0xff, 0xff]) == [0xfe, 0xff]
+  expect change([("target", "0")], [0xff, 0xff]) == [0x0f, 0xf0]
+}
+
+test "a negative value stays inside its field" {
+  expect change([("target", "-5")], [0, 0]) == [0xb0, 0x0f]
+}
+
+test "two settings may share a byte" {
+  expect change([("target", "25"), ("power", "1")], [0, 0]) == [0x91, 0x01]
+}
+
+test "a status, or a value that the model doesn't take, is refused" {
+  expect change([("fault", "0")], [0, 0]) fails :read_only("fault")
+  expect change(
+    [("target", each("-30", "30", "1", "0.5", "256", "warm", ""))],
+    [0, 0],
+  ) fails :not_allowed(_, _)
+}
