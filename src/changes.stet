@@ -1,20 +1,79 @@
 // Turns the settings that an engineer asks for into commands.
 import ./bits
+import ./descriptor { Model }
 import ./layouts { Field, Layout }
+import ./session { Session }
 
 // The value that's wanted for each name, as the engineer wrote it.
 pub type Wanted = Map<Text, Text>
 
-pub type Refusal = read_only(name: Text) | not_allowed(Field, value: Text)
+pub type Refusal =
+  | unknown_name(Text)
+  | read_only(name: Text)
+  | not_allowed(Field, value: Text)
+  | no_report(u8)
 
 pub Refusal is Shown {
   fn text(self) -> Text {
     match self {
+      :unknown_name(name) => "this model has no field named \"{name}\""
       :read_only(name) => "{name} is a status, and can't be set"
       :not_allowed(field, value) =>
         "{field.name} can't be \"{value}\": this model takes {field.format.show_range()}"
+      :no_report(report) => "there's no current report {report} to take the other bits from"
     }
   }
+}
+
+// Returns the payload to send for each report that has a wanted setting.
+pub fn commands(appliance: Session, wanted: Wanted) -> Map<u8, List<u8>> {
+  // It's refused only for an unknown name, a value that isn't accepted or a missing report.
+  claim succeeds
+    == ((every name, _ in wanted { has_field(appliance.model, name) })
+      and every report, layout in appliance.model {
+        if is_affected(layout, wanted) {
+          accepts_all(layout, wanted) and appliance.latest.has(report)
+        }
+      })
+
+  // No affected report is left out, and no other is sent.
+  claim if succeeds {
+    every report: u8 {
+      result.has(report)
+        == (appliance.model.get(report) is some(layout) and is_affected(layout, wanted))
+    }
+  }
+
+  // Each command has the wanted values, and the latest report's bits everywhere else.
+  claim if succeeds {
+    every report, payload in result {
+      appliance.model.get(report) is some(layout)
+        and appliance.latest.get(report) is some(latest)
+        and has_wanted_values(layout.fields, wanted, payload)
+        and keeps_other_bits(layout, wanted, latest, payload)
+    }
+  }
+
+  for name, _ in wanted {
+    if not has_field(appliance.model, name) { fail Refusal.unknown_name(name) }
+  }
+
+  var payloads = Map<u8, List<u8>>()
+  for report, layout in appliance.model {
+    if not is_affected(layout, wanted) { continue }
+    latest = appliance.latest.get(report) else fail Refusal.no_report(report)
+    payloads[report] = changed_payload(layout, wanted, latest)
+  }
+
+  payloads
+}
+
+fn has_field(model: Model, name: Str) -> Bool {
+  model.any((_, layout) => layout.fields.any(field => field.name == name))
+}
+
+fn is_affected(layout: Layout, wanted: Wanted) -> Bool {
+  layout.fields.any(field => wanted.has(field.name))
 }
 
 // Whether a field can be changed to the value in this text.

@@ -27,3 +27,8 @@ pub fn status_line(report: u8, layout: Layout, payload: [u8]) -> Text {
 
   line
 }
+
+// The report's number and then the payload, in hex.
+pub fn command_line(report: u8, payload: [u8]) -> Text {
+  concat([[report], payload]).map(byte => Int(byte).hex(2)).join(" ")
+}

@@ -3,6 +3,7 @@ import cli
 import io
 import system
 import ./capture { BadCapture, Capture }
+import ./changes { Wanted }
 import ./display
 import ./session { Session }
 
@@ -11,10 +12,16 @@ import ./session { Session }
 type Command =
   | layout(capture: cli.FileOrDash)  // print where each field lies, and the values it may have
   | decode(capture: cli.FileOrDash)  // print the values in each report
+  | set(capture: cli.FileOrDash, settings: Assignments)  // print the commands for NAME=VALUE...
+
+type Assignments = List<Text> where it.size > 0
 
 Command is cli.Cli
 
+data BadAssignment { message: Text }
+
 const damaged_report: u8 = 1
+const refused: u8 = 1
 const bad_input: u8 = 2
 
 fn main() -> u8 {
@@ -22,6 +29,7 @@ fn main() -> u8 {
   run(command) catch e {
     match e {
       BadCapture(bad) => complain(bad.message)
+      BadAssignment(bad) => complain(bad.message)
       io.Error(error) => complain("{error}")
     }
 
@@ -33,6 +41,7 @@ fn run(command: Command) -> u8 {
   match command {
     :layout(file) => print_layouts(open(file))
     :decode(file) => print_reports(open(file))
+    :set(file, assignments) => print_commands(parse_assignments(assignments), open(file))
   }
 }
 
@@ -55,6 +64,33 @@ fn print_reports(take input: Capture) -> u8 {
   }
 
   exit_code
+}
+
+fn print_commands(wanted: Wanted, take input: Capture) -> u8 {
+  // Nothing is printed until every setting has been accepted.
+  claim before Console.print(_) { changes.commands returned _ }
+
+  var appliance = Session.new(input.read_model())
+  while input.next_report() is some(line) { _ = receive(edit appliance, line) }
+  commands = changes.commands(appliance, wanted) catch refusal {
+    complain("{refusal}")
+    return refused
+  }
+
+  for report, payload in commands { Console.print(display.command_line(report, payload)) }
+  0
+}
+
+fn parse_assignments(assignments: [Text]) -> Wanted {
+  var wanted: Wanted = Map()
+  for assignment in assignments {
+    (name, some(value)) = assignment.cut('=')
+      else fail BadAssignment { message: "expected NAME=VALUE, but got \"{assignment}\"" }
+    if wanted.has(name) { fail BadAssignment { message: "{name} is given twice" } }
+    wanted[name] = value
+  }
+
+  wanted
 }
 
 // Returns the report's number. If it's damaged, says so and returns none.

@@ -113,3 +113,49 @@ test "reports are decoded as they arrive" with scenarios {
     expect process.wait_for_exit(1s) == 0
   })
 }
+
+test "set prints the latest report with the settings changed" with scenarios {
+  with_tool(() => {
+    expect run_command("set ac power=0") == printed(["01 36 b7 5c ac"])
+    expect run_command("set ac target=" + each("21.5", "21.5°C")) == printed(["01 f7 b5 5c ac"])
+    expect run_command("set ac fan=3") == printed(["01 37 b7 5c ac"])
+    expect run_command("set ac timer=720 swing=0 fan=5") == printed(["01 3b b7 5c a8", "02 d0 02"])
+  })
+}
+
+test "one refused setting stops every command" with scenarios {
+  takes = "this model takes 16.0°C to 30.0°C in steps of 0.5°C"
+  value = each("15.5", "30.5", "21.3", "21.55", "21°F", "")
+  with_tool(() => {
+    expect run_command("set ac timer=15 target={value}")
+      == failed(1, "target can't be \"{value}\": {takes}")
+    expect run_command("set ac power=1 timer=20")
+      == failed(1, `timer can't be "20": this model takes 0min to 720min in steps of 15min`)
+    expect run_command("set ac power=1 room=20") == failed(1, "room is a status, and can't be set")
+    expect run_command("set ac power=1 eco=1") == failed(1, `this model has no field named "eco"`)
+  })
+}
+
+test "a command is never built on a missing or stale report" with scenarios {
+  no_report = "appliance: there's no current report 1 to take the other bits from\n"
+  warning = "appliance: line 3: the descriptor has no report 9\n"
+  damaged = "{tiny}report 01 a0\nreport 09 b0\n"
+  with_tool(() => {
+    expect run_command("set - a=1", input: tiny)
+      == CommandResult { exit_code: 1, stderr: no_report }
+    expect run_command("set - a=1", input: damaged)
+      == CommandResult { exit_code: 1, stderr: warning + no_report }
+    expect run_command("set - a=1", input: "{damaged}report 01 c0")
+      == CommandResult { stdout: "01 c1\n", stderr: warning }
+    expect run_command("set - a=1", input: "{tiny}report 01 a0\nrepo")
+      == failed(2, `line 3: expected "descriptor" or "report"`)
+  })
+}
+
+test "each setting is given once, as NAME=VALUE" with scenarios {
+  with_tool(() => {
+    expect run_command("set ac power") == failed(2, `expected NAME=VALUE, but got "power"`)
+    expect run_command("set ac power=0 power=1") == failed(2, "power is given twice")
+    expect run_command("set ac").exit_code == 2
+  })
+}

@@ -28,6 +28,12 @@ expect_output 'report 1: 1 byte' '  bits 0-3  a  setting  0 to 9'
 expect_exit 0 decode - < capture
 expect_output 'report 1: a=3'
 
+expect_exit 0 set capture a=9
+expect_output '01 f9'
+
+expect_exit 1 set capture a=10
+test ! -s out
+
 expect_exit 2 layout missing
 grep -q 'no such file or folder' err
 
