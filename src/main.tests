@@ -1,5 +1,6 @@
 // These tests run the real main on a simulated machine.
 import server/scenarios { CommandResult, becomes_true, run_command, start_command }
+import ./plain_model
 
 const air_conditioner: [u8] = embed "../examples/air-conditioner.txt"
 
@@ -157,5 +158,27 @@ test "each setting is given once, as NAME=VALUE" with scenarios {
     expect run_command("set ac power") == failed(2, `expected NAME=VALUE, but got "power"`)
     expect run_command("set ac power=0 power=1") == failed(2, "power is given twice")
     expect run_command("set ac").exit_code == 2
+  })
+}
+
+test "decode and set agree with a plain model" (
+  steps: List<plain_model.Step>,
+  noise: u64,
+  choice: u8,
+) with scenarios {
+  // A field after every step shows what that step did.
+  appliance = plain_model.build([:field] + steps.flat_map(step => [step, :field]), noise)
+  capture = appliance.capture()
+  field = appliance.fields[choice % appliance.fields.size]
+  with_tool(() => {
+    expect run_command("decode -", input: capture) == CommandResult { stdout: appliance.status() }
+    for value in field.edge_values() {
+      outcome = run_command("set - {field.name}={value}", input: capture)
+      if appliance.command(field, value) is some(stdout) {
+        expect outcome == CommandResult { stdout }
+      } else {
+        expect outcome.exit_code == 1 and outcome.stdout == ""
+      }
+    }
   })
 }
