@@ -54,8 +54,9 @@ pub fn commands(appliance: Session, wanted: Wanted) -> Map<u8, List<u8>> {
     }
   }
 
+  names = field_names(appliance.model)
   for name, _ in wanted {
-    if not has_field(appliance.model, name) { fail Refusal.unknown_name(name) }
+    if not names.has(name) { fail Refusal.unknown_name(name) }
   }
 
   var payloads = Map<u8, List<u8>>()
@@ -68,8 +69,25 @@ pub fn commands(appliance: Session, wanted: Wanted) -> Map<u8, List<u8>> {
   payloads
 }
 
-fn has_field(model: Model, name: Str) -> Bool {
-  model.any((_, layout) => layout.fields.any(field => field.name == name))
+spec fn has_field(model: Model, name: Str) -> Bool {
+  any _, layout in model { layout.fields.any(field => field.name == name) }
+}
+
+fn field_names(model: Model) -> Set<Text> {
+  claim every name: Text { result.has(name) == has_field(model, name) }
+
+  var names = Set<Text>()
+  for _, layout in model {
+    invariant every name: Text {
+      names.has(name) == any report, done in model {
+        not _rest.has(report) and done.fields.any(field => field.name == name)
+      }
+    }
+
+    names.extend(layout.fields.map(field => copy field.name))
+  }
+
+  names
 }
 
 fn is_affected(layout: Layout, wanted: Wanted) -> Bool {
