@@ -17,3 +17,18 @@
 5. A shared setting lasts until it's changed or restored. A name is used for one field only.
 6. I never get a command that's built on a stale or damaged report, or only some of the commands
    that I asked for.
+
+## Other rules
+- A report is damaged if its hex is bad, or its number or size doesn't match the descriptor. Since it
+  may have been a newer copy of any report, `set` only builds on reports that came after it. `set`
+  warns of each damaged report, and still succeeds if it has the ones that it needs.
+- A line that's neither `descriptor` nor `report`, or a descriptor after a report, stops the run.
+  `layout` reads no further than the first report.
+- `decode` shows a value that's out of range or off step as it was sent, with a remark, and that
+  isn't an error. A command keeps such a value unless its field is named.
+- A setting that already has the wanted value still gets a command. Naming one twice is an error.
+- Commands come in the order that the descriptor first puts something in their reports.
+- A maximum that isn't on a step is allowed in a descriptor, but can't be set.
+- A name has to be followed by its field before any other name, padding or the end. Saving and
+  restoring don't affect it. A save needs no restore.
+- Names and units are case-sensitive, and units are never converted.
