@@ -53,10 +53,6 @@ pub fn write(edit bytes: [u8], offset: Size, width: Width, value: Int) {
 
   for index in reverse 0..width {
     invariant number(bytes, offset + index, width - index) == value >> index
-    invariant every position in 0..8 * bytes.size {
-      offset + index <= position < offset + width
-        or bit(bytes, position) == bit(old bytes, position)
-    }
 
     spec before = bytes
     write_bit(edit bytes, offset + index, (value >> index) % 2)

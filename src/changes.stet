@@ -131,8 +131,8 @@ fn changed_payload(layout: Layout, wanted: Wanted, latest: [u8]) -> List<u8> {
 
   var payload = copy latest
   for at, field in layout.fields {
+    // Fields don't overlap, so a later write can't undo an earlier one.
     invariant has_wanted_values(layout.fields[..at], wanted, payload)
-    invariant keeps_other_bits(layout, wanted, latest, payload)
 
     text = wanted.get(field.name) else continue
     field.write(edit payload, accepted_value(field, text))

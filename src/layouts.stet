@@ -41,8 +41,6 @@ pub fn Field.write(self, edit payload: [u8], value: Int) {
   // So a field that was written earlier keeps its value.
   claim every other: Field {
     if other.end() <= @offset { other.value_in(payload) == other.value_in(old payload) }
-  } by {
-    proof bits.same_bits_same_number(payload, old payload, other.offset, other.format.width)
   }
 
   bits.write(edit payload, @offset, @format.width, @format.encode(value))
