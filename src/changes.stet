@@ -91,6 +91,8 @@ fn field_names(model: Model) -> Set<Text> {
 }
 
 fn is_affected(layout: Layout, wanted: Wanted) -> Bool {
+  claim result == any name, _ in wanted { layout.fields.any(field => field.name == name) }
+
   layout.fields.any(field => wanted.has(field.name))
 }
 

@@ -15,7 +15,11 @@ pub type Layout { pub readonly fields: List<Field> = [], pub readonly bit_count:
   }
 
 // The position just after the field's last bit.
-pub fn Field.end(self) -> Int { @offset + @format.width }
+pub fn Field.end(self) -> Int {
+  claim result - @offset == @format.width
+
+  @offset + @format.width
+}
 
 pub spec fn Field.value_in(self, payload: [u8]) -> Int {
   @format.meaning(bits.number(payload, @offset, @format.width))
@@ -49,7 +53,11 @@ pub fn Field.write(self, edit payload: [u8], value: Int) {
 pub fn Layout.new() -> Layout { Layout {} }
 
 // The size of the payload, whose last byte may have unused bits.
-pub fn Layout.byte_count(self) -> Size { @bit_count.ceil_div(8) }
+pub fn Layout.byte_count(self) -> Size {
+  claim @bit_count <= 8 * result < @bit_count + 8
+
+  @bit_count.ceil_div(8)
+}
 
 pub fn Layout.add_field(edit self, name: Str, role: Role, format: Format) {
   claim @fields == old @fields + [Field { name, role, offset: old @bit_count, format }]
