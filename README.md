@@ -29,8 +29,10 @@ Build it with `stet build`, which writes tmp/main. The examples call that file `
     appliance: target can't be "21.3": this model takes 16.0°C to 30.0°C in steps of 0.5°C
 
 Give `-` as the capture to read standard input. `decode` prints each report as it arrives. `set`
-prints one command for each report that has a named setting. A value's unit may be left out, but any
-other unit is refused.
+prints one command for each report that has a named setting.
+
+A value is an optional `+` or `-`, and then digits with at most one point, so `21`, `+21`, `21.` and
+`021.00` are all the same. It has no exponent. Its unit may be left out, but any other unit is refused.
 
 | Exit code | Meaning |
 |-|-|

@@ -1,6 +1,7 @@
 // Turns the settings that an engineer asks for into commands.
 import ./bits
 import ./descriptor { Model }
+import ./formats { Value }
 import ./layouts { Field, Layout }
 import ./session { Session }
 
@@ -98,7 +99,9 @@ fn is_affected(layout: Layout, wanted: Wanted) -> Bool {
 
 // Whether a field can be changed to the value in this text.
 spec fn accepts(field: Field, text: Str) -> Bool {
-  field.role is :setting and field.format.parse(text) is some(value) and field.format.allows(value)
+  field.role is :setting and any value: Value {
+    field.format.spells(text, value) and field.format.allows(value)
+  }
 }
 
 spec fn accepts_all(layout: Layout, wanted: Wanted) -> Bool {
@@ -110,7 +113,7 @@ spec fn accepts_all(layout: Layout, wanted: Wanted) -> Bool {
 // Whether the payload gives each of these fields the value that's wanted for it, if there's one.
 spec fn has_wanted_values(fields: [Field], wanted: Wanted, payload: [u8]) -> Bool {
   every field in fields {
-    if wanted.get(field.name) is some(text) { field.format.parse(text) == field.value_in(payload) }
+    if wanted.get(field.name) is some(text) { field.format.spells(text, field.value_in(payload)) }
   }
 }
 
@@ -146,7 +149,7 @@ fn changed_payload(layout: Layout, wanted: Wanted, latest: [u8]) -> List<u8> {
 fn accepted_value(field: Field, text: Str) -> Int {
   claim succeeds == accepts(field, text)
   claim if succeeds {
-    field.format.parse(text) == result and field.format.allows(result)
+    field.format.spells(text, result) and field.format.allows(result)
   }
 
   if field.role is :status { fail Refusal.read_only(field.name) }

@@ -1,9 +1,10 @@
 // Works out the layout of each report from a descriptor's items.
 import cursor
 import ./bits { Width }
-import ./formats { Decimals, Format, Step, Value }
+import ./formats { Format, Step, Unit, Value }
 import ./items { BadItem, Item, Shared }
 import ./layouts { Field, Layout, Role }
+import ./numerals { Decimals }
 
 // A model's layouts by report number, in the order that the descriptor first uses them.
 pub type Model = Map<u8, Layout>
@@ -35,7 +36,7 @@ data Settings {
   maximum: Value? = none,
   step: Step = 1,
   decimals: Decimals = 0,
-  unit: Text = "",
+  unit: Unit = "",
 }
 
 // The name is kept outside the settings, so that a restore can't bring a used one back.

@@ -1,13 +1,15 @@
 // How a field's value is stored and shown, and which values it may have.
 //
 // A value is a whole number of the format's smallest unit, so 21.5 is 215 if there's one decimal.
-import decimal
 import ./bits { Width }
+import ./numerals { Decimals }
 
 // Every value that the widest field can hold, whether it's signed or not.
 pub type Value = Int where -(1 << 31) <= it < 1 << 32
 pub type Step = Int where 1 <= it < 1 << 32
-pub type Decimals = Int where 0 <= it <= 9
+
+// A unit is written right after a number, so it mustn't read as more of that number.
+pub type Unit = Text where it.get(0) is not some('0'..='9' | '.')
 
 pub data Format {
   width: Width,
@@ -15,7 +17,7 @@ pub data Format {
   maximum: Value,
   step: Step = 1,
   decimals: Decimals = 0,
-  unit: Text = "",
+  unit: Unit = "",
 } where minimum <= maximum, fits(width, minimum, maximum)
 
 pub table Violation | description: Str {
@@ -69,11 +71,27 @@ pub fn Format.encode(self, value: Int) -> Int {
   if value < 0 { value + (1 << @width) } else { value }
 }
 
+// Whether the text is a numeral for exactly this value, alone or followed by the unit.
+pub spec fn Format.spells(self, text: [u8], value: Int) -> Bool {
+  numerals.spells(text, @decimals, value)
+    or (text.ends_with(@unit) and numerals.spells(text[..text.size - @unit.size], @decimals, value))
+}
+
 // Writes a value with its decimals and its unit, as in "21.5°C".
-pub fn Format.show(self, value: Int) -> Text { decimal.text(value, @decimals) + @unit }
+pub fn Format.show(self, value: Value) -> Text {
+  claim result.ends_with(@unit) and @spells(result, value)
+
+  numerals.write(value, @decimals) + @unit
+}
 
 // Reads a value, with or without its unit. Returns none if it would have to be rounded.
-pub fn Format.parse(self, text: Str) -> Int? { decimal.read(text.trim_suffix(@unit), @decimals) }
+pub fn Format.parse(self, text: Str) -> Value? {
+  claim every value: Value { (result == value) == @spells(text, value) }
+
+  // The whole text comes first, since a unit such as "-5" is also a numeral.
+  count = numerals.read(text, @decimals) else numerals.read(text.trim_suffix(@unit), @decimals)
+  Value.of(try count)
+}
 
 // Describes the values that are allowed, as in "16.0°C to 30.0°C in steps of 0.5°C".
 pub fn Format.show_range(self) -> Text {

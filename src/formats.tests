@@ -29,6 +29,15 @@ test "a value is read exactly, or not at all" {
     is none
 }
 
+test "a unit is never taken for part of the number" {
+  thousands = Format { ..celsius, unit: "e3" }
+  expect thousands.parse("2e3") == 20
+  expect thousands.parse("2e1") is none
+
+  signed = Format { ..celsius, unit: "-5" }
+  expect signed.parse(each("-5", "-5-5")) == -50
+}
+
 test "values and ranges are shown in the format's unit" {
   expect celsius.show(-5) == "-0.5°C"
   expect celsius.show_range() == "16.0°C to 30.0°C in steps of 0.5°C"

@@ -1,8 +1,9 @@
 // Splits a descriptor's bytes into items. README.md describes the encoding.
 import cursor { Cursor }
 import ./bits { Width }
-import ./formats { Decimals, Step, Value }
+import ./formats { Step, Unit, Value }
 import ./layouts { Role }
+import ./numerals { Decimals }
 
 // In the low half of an item's first byte, this means that the next byte has the data's size.
 const size_follows = 15
@@ -18,7 +19,7 @@ pub type Shared =
   | maximum(Value)
   | step(Step)
   | decimals(Decimals)
-  | unit(Text)
+  | unit(Unit)
 
 pub type Item = set(Shared) | save | restore | name(Text) | padding(u16) | field(Role) | end
 
@@ -92,10 +93,9 @@ fn name(data: [u8]) -> Text? {
   if is_valid { try data.utf8() } else { none }
 }
 
-// A unit is printed right after a number, so it mustn't read as more digits or as the next field.
-fn unit(data: [u8]) -> Text? {
+// A unit is printed between a number and the next field, so it mustn't look like that field.
+fn unit(data: [u8]) -> Unit? {
   text = try data.utf8()
-  if data.first() is some('0'..='9' | '.') { return none }
   if text.chars.any(char => char.is_space() or char.is_unsafe_to_print()) { return none }
-  text
+  Unit.of(text)
 }

@@ -126,7 +126,7 @@ test "set prints the latest report with the settings changed" with scenarios {
 
 test "one refused setting stops every command" with scenarios {
   takes = "this model takes 16.0°C to 30.0°C in steps of 0.5°C"
-  value = each("15.5", "30.5", "21.3", "21.55", "21°F", "")
+  value = each("15.5", "30.5", "21.3", "21.55", "2.15e1", "21°F", "")
   with_tool(() => {
     expect run_command("set ac timer=15 target={value}")
       == failed(1, "target can't be \"{value}\": {takes}")
