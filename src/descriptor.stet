@@ -84,6 +84,15 @@ fn Builder.apply(edit self, item: Item) {
     }
   }
 
+  // A field or padding goes at the end of the current report. No other item changes the model.
+  claim if succeeds {
+    match item {
+      :field(role) => adds_field(old @model, @model, @settings, old @name, role)
+      :padding(bit_count) => adds_padding(old @model, @model, @settings, bit_count)
+      else => identical(@model, old @model)
+    }
+  }
+
   match item {
     :set(change) => @settings = @settings.after(change)
     :save => @saved.push(@settings)
@@ -100,15 +109,7 @@ fn Builder.apply(edit self, item: Item) {
 }
 
 fn Builder.declare(edit self, role: Role) {
-  // The report's new last field has the waiting name and the current settings.
-  claim if succeeds {
-    @settings.report is some(report)
-      and @model.get(report) is some(layout)
-      and layout.fields.last() is some(field)
-      and field.name == old @name
-      and field.role == role
-      and @settings.describe(field.format)
-  }
+  claim if succeeds { adds_field(old @model, @model, @settings, old @name, role) }
 
   name = @name.take() else fail BadDeclaration.no_name
   report = @settings.report else fail BadDeclaration.no_report
@@ -116,6 +117,48 @@ fn Builder.declare(edit self, role: Role) {
   if @used_names.has(name) { fail BadDeclaration.repeated_name }
   @model.get_or_insert(report, Layout.new()).add_field(name, role, format)
   @used_names.add(name)
+}
+
+// Whether the current report has one more field, right after all that it had, with this name and
+// these settings.
+spec fn adds_field(
+  before: Model,
+  after: Model,
+  settings: Settings,
+  name: Text?,
+  role: Role,
+) -> Bool {
+  settings.report is some(report)
+    and changes_only(before, after, report)
+    and fields_in(after, report).last() is some(field)
+    and fields_in(after, report) == fields_in(before, report) + [field]
+    and field.name == name
+    and field.role == role
+    and settings.describe(field.format)
+    and field.offset == bits_in(before, report)
+    and bits_in(after, report) == bits_in(before, report) + field.format.width
+}
+
+// Whether the current report is this much longer, and has the same fields.
+spec fn adds_padding(before: Model, after: Model, settings: Settings, bit_count: Int) -> Bool {
+  settings.report is some(report)
+    and changes_only(before, after, report)
+    and fields_in(after, report) == fields_in(before, report)
+    and bits_in(after, report) == bits_in(before, report) + bit_count
+}
+
+// Whether every other report is as it was, and this one comes last if it's new.
+spec fn changes_only(before: Model, after: Model, report: u8) -> Bool {
+  after.keys() == (if before.has(report) { before.keys() } else { before.keys() + [report] })
+    and every other: u8 { other == report or after.get(other) == before.get(other) }
+}
+
+spec fn fields_in(model: Model, report: u8) -> [Field] {
+  if model.get(report) is some(layout) { layout.fields } else { [] }
+}
+
+spec fn bits_in(model: Model, report: u8) -> Int {
+  if model.get(report) is some(layout) { layout.bit_count } else { 0 }
 }
 
 fn Settings.after(self, change: Shared) -> Settings {

@@ -37,6 +37,12 @@ test "padding moves the next field along, and leaves the width alone" {
   expect found.map(field => (field.offset, field.format.width)) == [(3, 4)]
 }
 
+test "padding goes to the current report, and reports come in the order of their first use" {
+  model = parse(bytes_of("{start} 11 07 b1 03  11 01 a1 61 c0  11 07 a1 62 c0 b1 02  11 05 e0"))
+  expect model.map((report, layout) => (report, layout.bit_count)) == [(7, 9), (1, 4)]
+  expect model[7].fields.map(field => field.offset) == [3]
+}
+
 test "a name is for one field only, whatever is saved and restored" {
   expect fault("{start} a1 61 c0 c0 e0") == "descriptor byte 9: the field has no name"
   expect fault("{start} a1 61 80 c0 90 c0 e0") == "descriptor byte 11: the field has no name"
