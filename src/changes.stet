@@ -1,6 +1,6 @@
 // Turns the settings that an engineer asks for into commands.
 import ./bits
-import ./descriptor { Model }
+import ./descriptor { Model, has_field }
 import ./formats { Value }
 import ./layouts { Field, Layout }
 import ./session { Session }
@@ -68,10 +68,6 @@ pub fn commands(appliance: Session, wanted: Wanted) -> Map<u8, List<u8>> {
   }
 
   payloads
-}
-
-spec fn has_field(model: Model, name: Str) -> Bool {
-  any _, layout in model { layout.fields.any(field => field.name == name) }
 }
 
 fn field_names(model: Model) -> Set<Text> {

@@ -9,6 +9,23 @@ import ./numerals { Decimals }
 // A model's layouts by report number, in the order that the descriptor first uses them.
 pub type Model = Map<u8, Layout>
 
+pub spec fn has_field(model: Model, name: Str) -> Bool {
+  any _, layout in model { layout.fields.any(field => field.name == name) }
+}
+
+// Whether no two fields have the same name, in one report or in different ones.
+pub spec fn has_unique_names(model: Model) -> Bool {
+  every report, layout in model {
+    every other_report, other in model {
+      every at, field in layout.fields {
+        every other_at, other_field in other.fields {
+          if field.name == other_field.name { report == other_report and at == other_at }
+        }
+      }
+    }
+  }
+}
+
 // The offset is where the item at fault begins.
 pub data BadDescriptor { offset: Size, reason: Text }
 
@@ -47,8 +64,12 @@ type Builder {
   used_names: Set<Text> = Set(),
   model: Model = Map(),
 }
+  claim has_unique_names(@model)
+  claim every name: Text { @used_names.has(name) == has_field(@model, name) }
 
 pub fn parse(bytes: [u8]) -> Model {
+  claim if succeeds { has_unique_names(result) }
+
   var input = cursor.new(bytes), builder = Builder {}, has_ended = false
   while not has_ended {
     offset = input.position()

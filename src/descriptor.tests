@@ -53,6 +53,12 @@ test "a name is for one field only, whatever is saved and restored" {
     == "descriptor byte 8: the name before this item has no field"
 }
 
+test "a name can't come back in the same report or after a restore, but its case matters" {
+  expect fault("{start} 80 a1 61 c0 90 a1 61 d0 e0")
+    == "descriptor byte 13: another field has the same name"
+  expect fields("{start} a1 61 c0 a1 41 c0 e0").map(field => field.name[..]) == ["a", "A"]
+}
+
 test "a field needs settings that are complete and agree" {
   expect fault("21 04 41 09 a1 61 c0 e0") == "descriptor byte 6: no report number has been set"
   expect fault("b1 01 e0") == "descriptor byte 0: no report number has been set"

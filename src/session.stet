@@ -1,5 +1,5 @@
 // What's known about a connected appliance: its model, and the latest of each of its reports.
-import ./descriptor { Model }
+import ./descriptor { Model, has_unique_names }
 
 pub type Damage =
   | not_hex
@@ -20,13 +20,18 @@ pub Damage is Shown {
 }
 
 pub type Session { pub readonly model: Model, pub readonly latest: Map<u8, List<u8>> = Map() }
+  claim has_unique_names(@model)  // So a name that's given to `set` means one field.
   claim every report, payload in @latest { fits(@model, report, payload) }
 
 spec fn fits(model: Model, report: u8, payload: [u8]) -> Bool {
   model.get(report) is some(layout) and payload.size == layout.byte_count()
 }
 
-pub fn Session.new(take model: Model) -> Session { Session { model } }
+pub fn Session.new(take model: Model) -> Session {
+  proved require has_unique_names(model)
+
+  Session { model }
+}
 
 // Takes in a report, which is none if it couldn't be read, and returns its number.
 pub fn Session.receive(edit self, message: [u8]?) -> u8 {
