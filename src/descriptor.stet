@@ -70,6 +70,14 @@ type Builder {
 pub fn parse(bytes: [u8]) -> Model {
   claim if succeeds { has_unique_names(result) }
 
+  // Each item is applied once, as it's read, and no fault is passed over.
+  claim before Builder.apply(_, item) { last items.read returned item }
+  claim if succeeds {
+    Builder.apply.calls.size == items.read.calls.size
+      and Builder.apply never failed
+      and items.read never failed
+  }
+
   var input = cursor.new(bytes), builder = Builder {}, has_ended = false
   while not has_ended {
     offset = input.position()
@@ -86,6 +94,8 @@ pub fn parse(bytes: [u8]) -> Model {
 }
 
 fn Builder.apply(edit self, item: Item) {
+  claim succeeds == (old self).accepts(item)
+
   // Shared settings last until they're changed or restored.
   claim if succeeds {
     match item {
@@ -138,6 +148,23 @@ fn Builder.declare(edit self, role: Role) {
   if @used_names.has(name) { fail BadDeclaration.repeated_name }
   @model.get_or_insert(report, Layout.new()).add_field(name, role, format)
   @used_names.add(name)
+}
+
+// Whether this item may come next in a descriptor.
+spec fn Builder.accepts(self, item: Item) -> Bool {
+  match item {
+    :set(_) | :save => true
+    :restore => @saved.size > 0
+    :name(_) | :end => @name is none
+    :padding(_) => @name is none and @settings.report is not none
+    :field(_) => @name is some(name)
+      and not has_field(@model, name)
+      and @settings.report is not none
+      and @settings.width is some(width)
+      and @settings.maximum is some(maximum)
+      and @settings.minimum <= maximum
+      and formats.fits(width, @settings.minimum, maximum)
+  }
 }
 
 // Whether the current report has one more field, right after all that it had, with this name and

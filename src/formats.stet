@@ -27,6 +27,11 @@ pub table Violation | description: Str {
 
 // A range that has negative values is stored in two's complement. Any other is unsigned.
 pub fn fits(width: Width, minimum: Value, maximum: Value) -> Bool {
+  claim if minimum <= maximum {
+    spec lowest = if minimum < 0 { -(1 << width) / 2 } else { 0 }
+    result == (lowest <= minimum and maximum < lowest + (1 << width))
+  }
+
   if minimum < 0 {
     -(1 << (width - 1)) <= minimum and maximum < 1 << (width - 1)
   } else {

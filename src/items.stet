@@ -40,6 +40,13 @@ pub table BadItem | message: Str {
 
 // Reads the next item.
 pub fn read(edit input: Cursor) -> Item {
+  claim if succeeds {
+    spec bytes = old input.rest
+    item_size(bytes) <= bytes.size
+      and encodes(bytes[0] / 16, bytes[header_size(bytes)..item_size(bytes)], result)
+      and input.rest == bytes[item_size(bytes)..]
+  }
+
   (tag, data) = split(edit input) catch _ { fail BadItem.truncated }
   match tag {
     0x1 => :set(:report(u8.of(unsigned(data)) else fail BadItem.bad_report))
@@ -60,12 +67,51 @@ pub fn read(edit input: Cursor) -> Item {
   }
 }
 
+// Whether this tag and data stand for the item, by the table in README.md.
+spec fn encodes(tag: Int, data: [u8], item: Item) -> Bool {
+  match item {
+    :set(:report(report)) => tag == 0x1 and report == little_endian(data)
+    :set(:width(width)) => tag == 0x2 and width == little_endian(data)
+    :set(:minimum(minimum)) => tag == 0x3 and minimum == twos_complement(data)
+    :set(:maximum(maximum)) => tag == 0x4 and maximum == twos_complement(data)
+    :set(:step(step)) => tag == 0x5 and step == little_endian(data)
+    :set(:decimals(decimals)) => tag == 0x6 and decimals == little_endian(data)
+    :set(:unit(text)) => tag == 0x7 and text == data
+    :save => tag == 0x8 and data.is_empty()
+    :restore => tag == 0x9 and data.is_empty()
+    :name(text) => tag == 0xa and text == data
+    :padding(bit_count) => tag == 0xb and bit_count == little_endian(data)
+    :field(:status) => tag == 0xc and data.is_empty()
+    :field(:setting) => tag == 0xd and data.is_empty()
+    :end => tag == 0xe and data.is_empty()
+  }
+}
+
 // Returns the next item's tag and data.
 fn split(edit input: Cursor) -> (u8, [u8]) {
+  claim succeeds == (item_size(old input.rest) <= (old input.rest).size)
+  claim if succeeds {
+    spec bytes = old input.rest
+    result.0 == bytes[0] / 16
+      and result.1 == bytes[header_size(bytes)..item_size(bytes)]
+      and input.rest == bytes[item_size(bytes)..]
+  }
+
   first = input.u8()
   short_size = first & 0x0f
   size = if short_size == size_follows { input.u8() } else { short_size }
   (first >> 4, input.bytes(size))
+}
+
+// How many bytes the first item takes before its data.
+spec fn header_size(bytes: [u8]) -> Int {
+  if bytes.first() is some(first) and first % 16 == 15 { 2 } else { 1 }
+}
+
+// How many bytes the first item takes in all. That's more than there are, if it's cut short.
+spec fn item_size(bytes: [u8]) -> Int {
+  header = header_size(bytes)
+  if bytes.size < header { header } else if header == 2 { 2 + bytes[1] } else { 1 + bytes[0] % 16 }
 }
 
 fn without_data(take item: Item, data: [u8]) -> Item {
@@ -74,13 +120,24 @@ fn without_data(take item: Item, data: [u8]) -> Item {
 }
 
 fn unsigned(data: [u8]) -> Int {
+  claim succeeds == (data.size <= 5)
+  claim if succeeds { result == little_endian(data) }
+
   if data.size > max_number_bytes { fail BadItem.long_number }
   var number = 0
   for byte in reverse data { number = number * 256 + byte }
   number
 }
 
+spec fn twos_complement(data: [u8]) -> Int {
+  span = 1 << (8 * data.size)
+  if 2 * little_endian(data) < span { little_endian(data) } else { little_endian(data) - span }
+}
+
 fn signed(data: [u8]) -> Int {
+  claim succeeds == (data.size <= 5)
+  claim if succeeds { result == twos_complement(data) }
+
   number = unsigned(data)
   if data.last() is some(top) and top >= 0x80 { number - (1 << (8 * data.size)) } else { number }
 }
