@@ -1,4 +1,5 @@
 // The text that the commands print.
+import codec
 import unicode
 import ./layouts { Field, Layout }
 
@@ -30,5 +31,28 @@ pub fn status_line(report: u8, layout: Layout, payload: [u8]) -> Text {
 
 // The report's number and then the payload, in hex.
 pub fn command_line(report: u8, payload: [u8]) -> Text {
-  concat([[report], payload]).map(byte => Int(byte).hex(2)).join(" ")
+  claim result == command_text(report, payload)
+
+  var line = codec.hex([report])
+  for at, byte in payload {
+    invariant line == command_text(report, payload[..at])
+
+    line.add(" " + codec.hex([byte]))
+  }
+
+  line
+}
+
+// A line for each command, in order.
+pub spec fn commands_text(commands: [MapEntry<u8, List<u8>>]) -> [u8] {
+  commands.flat_map(command => command_text(command.key, command.value) + "\n")
+}
+
+spec fn command_text(report: u8, payload: [u8]) -> [u8] {
+  hex_digits(report) + payload.flat_map(byte => " " + hex_digits(byte))
+}
+
+spec fn hex_digits(byte: u8) -> [u8] {
+  digits = "0123456789abcdef"
+  [digits[byte / 16], digits[byte % 16]]
 }

@@ -70,6 +70,18 @@ fn print_commands(wanted: Wanted, take input: Capture) -> u8 {
   // Nothing is printed until every setting has been accepted.
   claim before Console.print(_) { changes.commands returned _ }
 
+  // The output is those commands, and nothing else. A refusal prints none.
+  claim changes.commands.calls.size <= 1
+  claim before changes.commands(_, asked) { asked == wanted }
+  claim if succeeds and result == 0 {
+    any changes.commands(_, _) returned commands {
+      io.printed() == display.commands_text(commands.entry_list())
+    }
+  }
+
+  claim if fails or result != 0 { io.printed() == "" }
+  claim if succeeds { (result == 0) == (changes.commands returned _) }
+
   var appliance = Session.new(input.read_model())
   while input.next_report() is some(line) { _ = receive(edit appliance, line) }
   commands = changes.commands(appliance, wanted) catch refusal {
@@ -77,8 +89,18 @@ fn print_commands(wanted: Wanted, take input: Capture) -> u8 {
     return refused
   }
 
-  for report, payload in commands { Console.print(display.command_line(report, payload)) }
+  print_payloads(commands.entry_list())
   0
+}
+
+fn print_payloads(commands: [MapEntry<u8, List<u8>>]) {
+  claim io.printed() == display.commands_text(commands)
+
+  for at, command in commands {
+    invariant io.printed() == display.commands_text(commands[..at])
+
+    Console.print(display.command_line(command.key, command.value))
+  }
 }
 
 fn parse_assignments(assignments: [Text]) -> Wanted {
