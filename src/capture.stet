@@ -2,6 +2,7 @@
 import codec
 import io
 import ./descriptor { Model }
+import ./lines { Lines }
 
 // A fault after which the rest of the capture can't be trusted.
 pub data BadCapture { message: Text }
@@ -11,13 +12,71 @@ pub data Line { number: Int, kind: Kind, bytes: List<u8>? }
 pub type Kind = descriptor | report
 
 // `ahead` is the first report, which has to be read to find where the descriptor's lines end.
-pub type Capture { reader: io.Reader, lines_read: Int = 0, ahead: Line? = none }
+pub type Capture { pub readonly lines: Lines, ahead: Line? = none }
+  claim if @ahead is some(line) { reports_in(@lines.seen) == [line.bytes] }
 
-pub fn Capture.new(take reader: io.Reader) -> Capture { Capture { reader } }
+// The bytes of each report in these lines of text, or none where its hex is bad.
+pub spec fn reports_in(texts: [List<u8>]) -> [List<u8>?] {
+  texts.filter(text => words_in(text).first() == "report").map(text => bytes_in(text))
+}
+
+// The bytes of the descriptor in these lines of text.
+pub spec fn descriptor_in(texts: [List<u8>]) -> [u8] {
+  texts
+    .filter(text => words_in(text).first() == "descriptor")
+    .flat_map(text => bytes_in(text) else [])
+}
+
+// Whether every line is blank, a descriptor or a report. Any other may have been a newer report.
+pub spec fn are_all_known(texts: [List<u8>]) -> Bool {
+  every text in texts {
+    if words_in(text).first() is some(keyword) { keyword == "descriptor" or keyword == "report" }
+  }
+}
+
+spec fn words_in(text: [u8]) -> [[u8]] { text.cut('#').0.word_list() }
+
+// What the words after the first one spell in hex.
+spec fn bytes_in(text: [u8]) -> List<u8>? {
+  words = words_in(text)
+  if words.is_empty() { none } else { hex_bytes(words[1..]) }
+}
+
+spec fn hex_bytes(words: [[u8]]) -> List<u8>? {
+  if every word in words { codec.is_hex(word) } {
+    words.flat_map(word => codec.hex_decoded(word) else [])
+  } else {
+    none
+  }
+}
+
+// The reports that `next_report` has returned so far.
+pub spec fn Capture.reports_returned(self) -> [List<u8>?] {
+  reports = reports_in(@lines.seen)
+  if @ahead is none or reports.is_empty() { reports } else { reports[..reports.size - 1] }
+}
+
+pub fn Capture.new(take reader: io.Reader) -> Capture { Capture { lines: Lines.new(reader) } }
 
 pub fn Capture.read_model(edit self) -> Model {
+  proved require @lines.seen.is_empty()
+
+  claim if succeeds {
+    descriptor.parse(descriptor_in(@lines.seen)) returns model and identical(result, model)
+  }
+
+  claim if succeeds { descriptor.has_unique_names(result) }
+  claim if succeeds {
+    @reports_returned().is_empty() and are_all_known(@lines.seen)
+  }
+
   var bytes = List<u8>(), starts = List<(Size, Int)>()  // Each line's first offset and its number.
-  while @next_line() is some(line) {
+  while next_line(edit @lines) is some(line) {
+    invariant bytes == descriptor_in(@lines.seen)
+      and reports_in(@lines.seen).is_empty()
+      and @ahead is none
+      and are_all_known(@lines.seen)
+
     if line.kind is :report {
       @ahead = line
       break
@@ -40,7 +99,21 @@ pub fn Capture.read_model(edit self) -> Model {
 
 // A second descriptor may be another model's, so the reports after it can't be read as this one's.
 pub fn Capture.next_report(edit self) -> Line? {
-  line = try @next_line()
+  // Each report is returned once, in order, and none only at the end of the input.
+  claim if succeeds {
+    @reports_returned()
+      == (old self).reports_returned() + if result is some(line) { [line.bytes] } else { [] }
+  }
+
+  claim if succeeds and result is none {
+    @lines.has_ended and @reports_returned() == reports_in(@lines.seen)
+  }
+
+  claim if succeeds { descriptor_in(@lines.seen) == descriptor_in(old @lines.seen) }
+  claim if succeeds and are_all_known(old @lines.seen) { are_all_known(@lines.seen) }
+
+  if @ahead.take() is some(first) { return first }
+  line = try next_line(edit @lines)
   if line.kind is :descriptor {
     fail fault(line.number, "a descriptor can't follow a report, since a capture is one connection")
   }
@@ -49,22 +122,57 @@ pub fn Capture.next_report(edit self) -> Line? {
 }
 
 // Returns the next line that isn't blank or just a comment.
-fn Capture.next_line(edit self) -> Line? {
-  if @ahead.take() is some(line) { return line }
-  loop {
-    text = try @reader.read_line()
-    @lines_read += 1
-    (content, _) = text.cut('#')
-    words = content.words().list()
-    keyword = words.first() else continue
-    kind = Kind.from_name(keyword.utf8_lossy())
-      else fail fault(@lines_read, `expected "descriptor" or "report"`)
-    return Line { number: @lines_read, kind, bytes: from_hex(words[1..]) }
+fn next_line(edit input: Lines) -> Line? {
+  claim if succeeds and result is none { input.has_ended }
+  claim if succeeds and are_all_known(old input.seen) { are_all_known(input.seen) }
+  claim if succeeds {
+    reports_in(input.seen)
+      == reports_in(old input.seen)
+        + if result is some(line) and line.kind is :report { [line.bytes] } else { [] }
   }
+
+  claim if succeeds {
+    descriptor_in(input.seen)
+      == descriptor_in(old input.seen)
+        + if result is some(line) and line.kind is :descriptor { line.bytes else [] } else { [] }
+  }
+
+  loop {
+    invariant reports_in(input.seen) == reports_in(old input.seen)
+    invariant descriptor_in(input.seen) == descriptor_in(old input.seen)
+    invariant if are_all_known(old input.seen) { are_all_known(input.seen) }
+
+    text = try input.next()
+    if parse_line(text, input.count) is some(line) { return line }
+  }
+}
+
+// Returns none if the line is blank or just a comment.
+fn parse_line(text: [u8], number: Int) -> Line? {
+  claim succeeds
+    == (words_in(text).is_empty()
+      or words_in(text)[0] == "descriptor"
+      or words_in(text)[0] == "report")
+  claim if succeeds {
+    if result is some(line) {
+      words_in(text).first() == line.kind.name and line.bytes == bytes_in(text)
+    } else {
+      words_in(text).is_empty()
+    }
+  }
+
+  (content, _) = text.cut('#')
+  words = content.words().list()
+  keyword = try words.first()
+  kind = Kind.from_name(keyword.utf8_lossy())
+    else fail fault(number, `expected "descriptor" or "report"`)
+  Line { number, kind, bytes: from_hex(words[1..]) }
 }
 
 // Each word has to be whole bytes, so that a lost digit can't shift the ones after it.
 fn from_hex(words: [[u8]]) -> List<u8>? {
+  claim result == hex_bytes(words)
+
   var bytes = List<u8>()
   for word in words { bytes.append(try codec.from_hex(word)) }
   bytes

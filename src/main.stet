@@ -46,6 +46,8 @@ fn run(command: Command) -> u8 {
 }
 
 fn print_layouts(take input: Capture) -> u8 {
+  proved require input.lines.seen.is_empty()
+
   for report, layout in input.read_model() {
     for line in display.layout_lines(report, layout) { Console.print(line) }
   }
@@ -54,6 +56,8 @@ fn print_layouts(take input: Capture) -> u8 {
 }
 
 fn print_reports(take input: Capture) -> u8 {
+  proved require input.lines.seen.is_empty()
+
   var appliance = Session.new(input.read_model()), exit_code = u8(0)
   while input.next_report() is some(line) {
     if receive(edit appliance, line) is some(report) {
@@ -67,6 +71,8 @@ fn print_reports(take input: Capture) -> u8 {
 }
 
 fn print_commands(wanted: Wanted, take input: Capture) -> u8 {
+  proved require input.lines.seen.is_empty()
+
   // Nothing is printed until every setting has been accepted.
   claim before Console.print(_) { changes.commands returned _ }
 

@@ -153,6 +153,24 @@ test "a command is never built on a missing or stale report" with scenarios {
   })
 }
 
+test "set builds on the last report, whatever is around it" with scenarios {
+  ending = each("", "\n", "\r\n\n", " # report 01 c0", "\n# report 01 c0\n")
+  with_tool(() => {
+    expect run_command("set - a=1", input: "{tiny}report 01 a0\n\nreport 01B0{ending}")
+      == printed(["01 b1"])
+  })
+}
+
+test "a capture that's cut off inside its last report gives no command" with scenarios {
+  last = "report 01 b0"
+  size = each(1..last.size)
+  with_tool(() => {
+    outcome = run_command("set - a=1", input: "{tiny}report 01 a0\n{last[..size]}")
+    expect outcome.exit_code == if size < "report".size { 2 } else { 1 }
+    expect outcome.stdout == ""
+  })
+}
+
 test "each setting is given once, as NAME=VALUE" with scenarios {
   with_tool(() => {
     expect run_command("set ac power") == failed(2, `expected NAME=VALUE, but got "power"`)
