@@ -4,6 +4,7 @@ import io
 import system
 import ./capture { BadCapture, Capture }
 import ./changes { Wanted }
+import ./descriptor
 import ./display
 import ./session { Session }
 
@@ -78,7 +79,10 @@ fn print_commands(wanted: Wanted, take input: Capture) -> u8 {
 
   // The output is those commands, and nothing else. A refusal prints none.
   claim changes.commands.calls.size <= 1
-  claim before changes.commands(_, asked) { asked == wanted }
+  claim before changes.commands(appliance, asked) {
+    asked == wanted and last read_session returned whole and identical(appliance, whole)
+  }
+
   claim if succeeds and result == 0 {
     any changes.commands(_, _) returned commands {
       io.printed() == display.commands_text(commands.entry_list())
@@ -88,8 +92,7 @@ fn print_commands(wanted: Wanted, take input: Capture) -> u8 {
   claim if fails or result != 0 { io.printed() == "" }
   claim if succeeds { (result == 0) == (changes.commands returned _) }
 
-  var appliance = Session.new(input.read_model())
-  while input.next_report() is some(line) { _ = receive(edit appliance, line) }
+  appliance = read_session(edit input)
   commands = changes.commands(appliance, wanted) catch refusal {
     complain("{refusal}")
     return refused
@@ -97,6 +100,36 @@ fn print_commands(wanted: Wanted, take input: Capture) -> u8 {
 
   print_payloads(commands.entry_list())
   0
+}
+
+// Reads a whole capture.
+fn read_session(edit input: Capture) -> Session {
+  proved require input.lines.seen.is_empty()
+
+  // It has the capture's own model, and has received each of its reports.
+  claim if succeeds {
+    input.lines.has_ended and capture.are_all_known(input.lines.seen)
+  }
+
+  claim if succeeds {
+    descriptor.parse(capture.descriptor_in(input.lines.seen)) returns model
+      and identical(result.model, model)
+  }
+
+  claim if succeeds { result.received == capture.reports_in(input.lines.seen) }
+
+  var appliance = Session.new(input.read_model())
+  spec model = appliance.model
+  spec bytes = capture.descriptor_in(input.lines.seen)
+  while input.next_report() is some(line) {
+    invariant appliance.received == input.reports_returned()
+    invariant identical(appliance.model, model) and capture.descriptor_in(input.lines.seen) == bytes
+    invariant capture.are_all_known(input.lines.seen)
+
+    _ = receive(edit appliance, line)
+  }
+
+  appliance
 }
 
 fn print_payloads(commands: [MapEntry<u8, List<u8>>]) {
@@ -110,6 +143,15 @@ fn print_payloads(commands: [MapEntry<u8, List<u8>>]) {
 }
 
 fn parse_assignments(assignments: [Text]) -> Wanted {
+  // It has each name with its own value, and nothing else.
+  claim if succeeds {
+    result.entry_list().map(entry => entry.key + "=" + entry.value) == assignments
+  }
+
+  claim if succeeds {
+    every name, _ in result { not name.has('=') }
+  }
+
   var wanted: Wanted = Map()
   for assignment in assignments {
     (name, some(value)) = assignment.cut('=')

@@ -19,9 +19,42 @@ pub Damage is Shown {
   }
 }
 
-pub type Session { pub readonly model: Model, pub readonly latest: Map<u8, List<u8>> = Map() }
+// `received` has every message so far, in order.
+pub type Session {
+  pub readonly model: Model,
+  pub readonly latest: Map<u8, List<u8>> = Map(),
+  pub readonly received: ProofOnly<List<List<u8>?>> = proof_only([]),
+}
   claim has_unique_names(@model)  // So a name that's given to `set` means one field.
   claim every report, payload in @latest { fits(@model, report, payload) }
+  claim every report: u8 { @latest.get(report) == current(@model, @received, report) }
+
+// The payload of the last message with this number, unless there's a damaged one after it.
+pub spec fn current(model: Model, messages: [List<u8>?], report: u8) -> List<u8>? {
+  last = try messages.last()
+  bytes = try last
+  if not is_good(model, bytes) { return none }
+  if bytes[0] == report {
+    bytes[1..]
+  } else {
+    current(model, messages[..messages.size - 1], report)
+  }
+}
+
+// A current payload is never stale: every message after its own is a good copy of another report.
+pub proof fn current_is_never_stale(model: Model, messages: [List<u8>?], report: u8) {
+  claim if current(model, messages, report) is some(payload) {
+    any at in 0..messages.size {
+      messages[at] == [report] + payload and every later in at + 1..messages.size {
+        messages[later] is some(bytes) and is_good(model, bytes) and bytes[0] != report
+      }
+    }
+  }
+}
+
+spec fn is_good(model: Model, bytes: [u8]) -> Bool {
+  bytes.size > 0 and fits(model, bytes[0], bytes[1..])
+}
 
 spec fn fits(model: Model, report: u8, payload: [u8]) -> Bool {
   model.get(report) is some(layout) and payload.size == layout.byte_count()
@@ -35,8 +68,8 @@ pub fn Session.new(take model: Model) -> Session {
 
 // Takes in a report, which is none if it couldn't be read, and returns its number.
 pub fn Session.receive(edit self, message: [u8]?) -> u8 {
-  claim succeeds
-    == (message is some(bytes) and bytes.size > 0 and fits(@model, bytes[0], bytes[1..]))
+  claim succeeds == (message is some(bytes) and is_good(@model, bytes))
+  claim @received == old @received + [message]
   claim identical(@model, old @model)
 
   // A good report replaces the one with its number, and no other.
@@ -53,6 +86,7 @@ pub fn Session.receive(edit self, message: [u8]?) -> u8 {
   // A damaged one may have been a newer copy of any report, since its number can't be trusted.
   claim if fails { @latest.is_empty() }
 
+  @received = proof_only(@received + [message])
   (report, payload) = split_report(@model, message) catch damage {
     @latest.clear()
     fail damage
