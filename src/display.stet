@@ -19,14 +19,37 @@ fn field_row(field: Field) -> List<Text> {
 
 // A value that breaks the model's own limits is shown as it was sent, with a remark.
 pub fn status_line(report: u8, layout: Layout, payload: [u8]) -> Text {
+  claim result == status_text(report, layout.fields, payload)
+
   var line = "report {report}:"
-  for field in layout.fields {
+  for at, field in layout.fields {
+    invariant line == status_text(report, layout.fields[..at], payload)
+
     value = field.read(payload)
     line.add(" {field.name}={field.format.show(value)}")
     if field.format.violation(value) is some(violation) { line.add(" ({violation.description})") }
   }
 
   line
+}
+
+pub spec fn status_text(report: u8, fields: [Field], payload: [u8]) -> [u8] {
+  "report "
+    + signed_decimal(report)
+    + ":"
+    + fields.flat_map(field => field_text(field, field.value_in(payload)))
+}
+
+spec fn field_text(field: Field, value: Int) -> [u8] {
+  format = field.format
+  shown = " " + field.name + "=" + fixed_point_text(value, format.decimals) + format.unit
+  if format.allows(value) {
+    shown
+  } else if format.minimum <= value <= format.maximum {
+    shown + " (off step)"
+  } else {
+    shown + " (out of range)"
+  }
 }
 
 // The report's number and then the payload, in hex.

@@ -84,7 +84,8 @@ pub spec fn Format.spells(self, text: [u8], value: Int) -> Bool {
 
 // Writes a value with its decimals and its unit, as in "21.5°C".
 pub fn Format.show(self, value: Value) -> Text {
-  claim result.ends_with(@unit) and @spells(result, value)
+  claim result == fixed_point_text(value, @decimals) + @unit
+  claim @spells(result, value)
 
   numerals.write(value, @decimals) + @unit
 }

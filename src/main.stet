@@ -59,6 +59,16 @@ fn print_layouts(take input: Capture) -> u8 {
 fn print_reports(take input: Capture) -> u8 {
   proved require input.lines.seen.is_empty()
 
+  // Each line shows the report that has just been read, by the capture's own model.
+  claim before Console.print(text) {
+    last Capture.read_model returned model
+      and last Capture.next_report returned some(line)
+      and line.bytes is some(bytes)
+      and bytes.first() is some(report)
+      and model.get(report) is some(layout)
+      and text == display.status_text(report, layout.fields, bytes[1..])
+  }
+
   var appliance = Session.new(input.read_model()), exit_code = u8(0)
   while input.next_report() is some(line) {
     if receive(edit appliance, line) is some(report) {

@@ -106,6 +106,7 @@ fn rescale(digits: [u8], places: Size, decimals: Decimals) -> Int? {
 // Writes a count with all of its decimals, as in "-0.50".
 pub fn write(count: Int, decimals: Decimals) -> Text {
   proved require count > Int.min_value()
+  claim result == fixed_point_text(count, decimals)
   claim spells(result, decimals, count)
 
   proof fixed_point_spells(count, decimals)
