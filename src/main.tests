@@ -184,19 +184,23 @@ test "decode and set agree with a plain model" (
   noise: u64,
   choice: u8,
 ) with scenarios {
-  // A field after every step shows what that step did.
-  appliance = plain_model.build([:field] + steps.flat_map(step => [step, :field]), noise)
+  appliance = plain_model.build(steps, noise)
   capture = appliance.capture()
   field = appliance.fields[choice % appliance.fields.size]
   with_tool(() => {
     expect run_command("decode -", input: capture) == CommandResult { stdout: appliance.status() }
     for value in field.edge_values() {
-      outcome = run_command("set - {field.name}={value}", input: capture)
-      if appliance.command(field, value) is some(stdout) {
-        expect outcome == CommandResult { stdout }
-      } else {
-        expect outcome.exit_code == 1 and outcome.stdout == ""
+      for text in field.spellings(value) {
+        outcome = run_command("set - {field.name}={text}", input: capture)
+        if appliance.command(field, value) is some(stdout) {
+          expect outcome == CommandResult { stdout }
+        } else {
+          expect outcome.exit_code == 1 and outcome.stdout == ""
+        }
       }
+
+      too_fine = run_command("set - {field.name}={field.too_fine(value)}", input: capture)
+      expect too_fine.exit_code == 1 and too_fine.stdout == ""
     }
   })
 }

@@ -5,20 +5,42 @@ import codec
 pub type Report = Int where 0 <= it <= 1
 pub type Width = Int where 1 <= it <= 32
 pub type Small = Int where 1 <= it <= 20
+pub type Decimals = Int where 0 <= it <= 9
+
+// The last two could be mistaken for part of a number.
+pub table Unit | text: Str {
+  unitless     | ""
+  celsius      | "°C"
+  percent      | "%"
+  exponent     | "e3"
+  negative     | "-5"
+}
+
+pub type Role = setting | status
 
 // A range's bounds are given as distances from the ends of what its width can hold, so it fits.
 pub type Step =
   | report(Report)
   | range(Width, is_signed: Bool, above_lowest: u8, below_highest: u8)
   | step(Small)
+  | decimals(Decimals)
+  | unit(Unit)
   | save
   | restore
   | padding(Small)
-  | field
+  | field(Role)
 
-data Settings { report: Int = 0, width: Int = 3, minimum: Int = 0, maximum: Int = 5, step: Int = 1 }
+data Settings {
+  report: Int = 0,
+  width: Int = 3,
+  minimum: Int = 0,
+  maximum: Int = 5,
+  step: Int = 1,
+  decimals: Int = 0,
+  unit: Text = "",
+}
 
-pub data Field { name: Text, offset: Int, settings: Settings }
+pub data Field { name: Text, role: Role, offset: Int, settings: Settings }
 
 pub type Appliance {
   pub readonly fields: List<Field> = [],
@@ -30,7 +52,12 @@ pub type Appliance {
 // The reports' bits are taken from `noise`.
 pub fn build(steps: [Step], noise: u64) -> Appliance {
   var appliance = Appliance {}
-  for step in steps { appliance.take_step(step, noise) }
+  appliance.take_step(:field(:setting), noise)
+  for step in steps {
+    appliance.take_step(step, noise)
+    appliance.take_step(:field(:setting), noise)  // This shows what the step did.
+  }
+
   for report in 0..2 {
     appliance.grow(report, (-appliance.reports[report].size).floor_mod(8), noise)
   }
@@ -58,6 +85,14 @@ fn Appliance.take_step(edit self, step: Step, noise: u64) {
       @stack[top].step = size
       @add_item(0x5, size)
     }
+    :decimals(decimals) => {
+      @stack[top].decimals = decimals
+      @add_item(0x6, decimals)
+    }
+    :unit(unit) => {
+      @stack[top].unit = unit.text
+      @descriptor += " 7{unit.text.size} {codec.hex(unit.text)}"
+    }
     :save => {
       @stack.push(now)
       @descriptor += " 80"
@@ -70,11 +105,11 @@ fn Appliance.take_step(edit self, step: Step, noise: u64) {
       @grow(now.report, count, noise)
       @add_item(0xb, count)
     }
-    :field => {
+    :field(role) => {
       name = "f{@fields.size}"
-      @fields.push(Field { name, offset: @reports[now.report].size, settings: now })
+      @fields.push(Field { name, role, offset: @reports[now.report].size, settings: now })
       @grow(now.report, now.width, noise)
-      @descriptor += " a{name.size} {codec.hex(name)} d0"
+      @descriptor += " a{name.size} {codec.hex(name)} " + if role is :status { "c0" } else { "d0" }
     }
   }
 }
@@ -104,7 +139,7 @@ pub fn Appliance.status(self) -> Text {
         value += bits[field.offset + i] * Int(2).pow(i) * (if is_sign { -1 } else { 1 })
       }
 
-      text += " {field.name}={value}{field.remark(value)}"
+      text += " {field.name}={field.numeral(value)}{field.settings.unit}{field.remark(value)}"
     }
 
     text += "\n"
@@ -115,7 +150,7 @@ pub fn Appliance.status(self) -> Text {
 
 // What set should print, or none if it should refuse.
 pub fn Appliance.command(self, field: Field, value: Int) -> Text? {
-  if field.remark(value) != "" { return none }
+  if field.role is :status or field.remark(value) != "" { return none }
   var bits = copy @reports[field.settings.report]
   for i in 0..field.settings.width {
     bits[field.offset + i] = value.floor_div(Int(2).pow(i)).floor_mod(2)
@@ -128,6 +163,25 @@ pub fn Appliance.command(self, field: Field, value: Int) -> Text? {
 pub fn Field.edge_values(self) -> List<Int> {
   Settings { minimum, maximum, step, .. } = @settings
   [minimum - step, minimum, minimum + 1, minimum + step, maximum, maximum + 1]
+}
+
+// Puts the point into a value's digits.
+pub fn Field.numeral(self, value: Int) -> Text {
+  var digits = value.abs().zero_pad(@settings.decimals + 1)
+  if @settings.decimals > 0 { digits.insert(digits.size - @settings.decimals, ".") }
+  if value < 0 { "-" + digits } else { digits }
+}
+
+// Ways to type one value.
+pub fn Field.spellings(self, value: Int) -> List<Text> {
+  plain = @numeral(value)
+  padded = (if value < 0 { "" } else { "+0" }) + plain + if plain.has('.') { "00" } else { ".00" }
+  [plain, plain + @settings.unit, padded + @settings.unit]
+}
+
+// A numeral that's a little beyond the value, by one more decimal than the field has.
+pub fn Field.too_fine(self, value: Int) -> Text {
+  @numeral(value) + if @settings.decimals > 0 { "1" } else { ".1" }
 }
 
 fn Field.remark(self, value: Int) -> Str {
