@@ -184,7 +184,8 @@ test "decode and set agree with a plain model" (
   noise: u64,
   choice: u8,
 ) with scenarios {
-  appliance = plain_model.build(steps, noise)
+  var appliance = plain_model.build(steps)
+  appliance.send_every_report(noise)
   capture = appliance.capture()
   field = appliance.fields[choice % appliance.fields.size]
   with_tool(() => {
@@ -192,7 +193,7 @@ test "decode and set agree with a plain model" (
     for value in field.edge_values() {
       for text in field.spellings(value) {
         outcome = run_command("set - {field.name}={text}", input: capture)
-        if appliance.command(field, value) is some(stdout) {
+        if appliance.commands([(field, value)]) is some(stdout) {
           expect outcome == CommandResult { stdout }
         } else {
           expect outcome.exit_code == 1 and outcome.stdout == ""
@@ -201,6 +202,45 @@ test "decode and set agree with a plain model" (
 
       too_fine = run_command("set - {field.name}={field.too_fine(value)}", input: capture)
       expect too_fine.exit_code == 1 and too_fine.stdout == ""
+    }
+  })
+}
+
+// The number of each line of the capture that a run complained of.
+fn lines_blamed(outcome: CommandResult) -> List<Int> {
+  outcome.stderr.lines()
+    .filter_map(line => (try line.strip_prefix("appliance: line ")).cut(':').0.to_int())
+}
+
+test "they agree on several settings, after repeated and damaged reports" (
+  steps: List<plain_model.Step>,
+  messages: List<plain_model.Message>,
+  noise: u64,
+  first: plain_model.Request,
+  others: List<plain_model.Request>,
+) with scenarios {
+  var appliance = plain_model.build(steps)
+  (wanted, arguments) = appliance.choose([first] + others)
+
+  // Most messages leave nothing to build on, so a good copy of each report is also tried around
+  // them.
+  if each(false, true) { appliance.send_every_report(~noise) }
+  for message in messages { appliance.send(message) }
+  if each(false, true) { appliance.send_every_report(noise) }
+
+  damaged = appliance.damaged_lines()
+  with_tool(() => {
+    decoded = run_command("decode -", input: appliance.capture())
+    expect decoded.stdout == appliance.status() and lines_blamed(decoded) == damaged
+    expect decoded.exit_code == if damaged.is_empty() { 0 } else { 1 }
+
+    outcome = run_command("set -{arguments}", input: appliance.capture())
+    expect lines_blamed(outcome) == damaged
+    if appliance.commands(wanted) is some(stdout) {
+      expect outcome.exit_code == 0 and outcome.stdout == stdout
+    } else {
+      expect outcome.exit_code == 1 and outcome.stdout == ""
+      expect outcome.stderr.contains("there's no current report")
     }
   })
 }

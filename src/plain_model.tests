@@ -2,7 +2,12 @@
 // descriptor, and keeps each report as a list of bits.
 import codec
 
-pub type Report = Int where 0 <= it <= 1
+pub table Report | number: Int {
+  lowest         | 0
+  low            | 1
+  highest        | 255
+}
+
 pub type Width = Int where 1 <= it <= 32
 pub type Small = Int where 1 <= it <= 20
 pub type Decimals = Int where 0 <= it <= 9
@@ -30,8 +35,15 @@ pub type Step =
   | padding(Small)
   | field(Role)
 
+// A `repeat` is the line before it once more.
+pub type Message = good(Report, noise: u64) | repeat | damaged(Report, Damage)
+pub type Damage = lost_digit | not_hex | empty | unknown_number | too_short | too_long
+
+// A setting to ask for: which one, and how many steps above its minimum.
+pub data Request { setting: u8, steps: u32, spelling: u8 }
+
 data Settings {
-  report: Int = 0,
+  report: Report = :lowest,
   width: Int = 3,
   minimum: Int = 0,
   maximum: Int = 5,
@@ -42,36 +54,36 @@ data Settings {
 
 pub data Field { name: Text, role: Role, offset: Int, settings: Settings }
 
+// Report 1 comes first, and exists even if it's empty. Report 255 exists only if it's used.
 pub type Appliance {
   pub readonly fields: List<Field> = [],
-  descriptor: Text = "10 21 03 41 05 b0 11 01 b0 10",  // Both reports exist, even if they're empty.
+  descriptor: Text = "11 01 b0 10 21 03 41 05",
   stack: List<Settings> = [Settings {}],
-  reports: List<List<Int>> = [[], []],
+  bit_counts: Map<Report, Int> = Map.of_pairs([(Report.low, 0)]),
+  sent: List<Sent> = [],
 }
 
-// The reports' bits are taken from `noise`.
-pub fn build(steps: [Step], noise: u64) -> Appliance {
-  var appliance = Appliance {}
-  appliance.take_step(:field(:setting), noise)
-  for step in steps {
-    appliance.take_step(step, noise)
-    appliance.take_step(:field(:setting), noise)  // This shows what the step did.
-  }
+// A line of the capture. It has no `bits` if it's damaged.
+data Sent { hex: Text, report: Report, bits: List<Int>? }
 
-  for report in 0..2 {
-    appliance.grow(report, (-appliance.reports[report].size).floor_mod(8), noise)
+pub fn build(steps: [Step]) -> Appliance {
+  var appliance = Appliance {}
+  appliance.take_step(:field(:setting))
+  for step in steps {
+    appliance.take_step(step)
+    appliance.take_step(:field(:setting))  // This shows what the step did.
   }
 
   appliance
 }
 
-fn Appliance.take_step(edit self, step: Step, noise: u64) {
+fn Appliance.take_step(edit self, step: Step) {
   top = @stack.size - 1
   now = copy @stack[top]
   match step {
     :report(report) => {
       @stack[top].report = report
-      @add_item(0x1, report)
+      @add_item(0x1, report.number)
     }
     :range(width, is_signed, above_lowest, below_highest) => {
       count = Int(2).pow(width)
@@ -102,13 +114,14 @@ fn Appliance.take_step(edit self, step: Step, noise: u64) {
       @descriptor += " 90"
     }
     :padding(count) => {
-      @grow(now.report, count, noise)
+      @bit_counts.get_or_insert(now.report, 0) += count
       @add_item(0xb, count)
     }
     :field(role) => {
       name = "f{@fields.size}"
-      @fields.push(Field { name, role, offset: @reports[now.report].size, settings: now })
-      @grow(now.report, now.width, noise)
+      edit bit_count = @bit_counts.get_or_insert(now.report, 0)
+      @fields.push(Field { name, role, offset: bit_count, settings: now })
+      bit_count += now.width
       @descriptor += " a{name.size} {codec.hex(name)} " + if role is :status { "c0" } else { "d0" }
     }
   }
@@ -118,21 +131,61 @@ fn Appliance.add_item(edit self, tag: Int, number: Int) {
   @descriptor += " {tag.hex(1)}5 {codec.hex(u64.wrap(number).le_bytes()[..5])}"
 }
 
-fn Appliance.grow(edit self, report: Int, count: Int, noise: u64) {
-  edit bits = @reports[report]
-  for _ in 0..count { bits.push(Int((noise >> (bits.size % 61)) & 1)) }
+pub fn Appliance.send(edit self, message: Message) {
+  match message {
+    :good(report, noise) => {
+      bits = @payload(report, noise)
+      is_known = @bit_counts.has(report)
+      @sent.push(Sent { hex: hex(report, bits), report, bits: if is_known { bits } else { none } })
+    }
+    :repeat => if @sent.last() is some(last) { @sent.push(last) }
+    :damaged(report, damage) => {
+      whole = hex(report, @payload(report, 0))
+      text = match damage {
+        :lost_digit => whole[..whole.size - 1]
+        :not_hex => whole[..whole.size - 1] + "g"
+        :empty => ""
+        :unknown_number => "02" + whole[2..]
+        :too_short => whole[..whole.size - 2]
+        :too_long => whole + " 00"
+      }
+
+      @sent.push(Sent { hex: text, report, bits: none })
+    }
+  }
+}
+
+pub fn Appliance.send_every_report(edit self, noise: u64) {
+  for report in @bit_counts.keys() { @send(:good(report, noise)) }
+}
+
+// The bits are taken from `noise`.
+fn Appliance.payload(self, report: Report, noise: u64) -> List<Int> {
+  size = (@bit_counts.get(report) else 0).round_up(8)
+  List.filled_by(size, at => Int((noise >> (at % 61)) & 1))
 }
 
 pub fn Appliance.capture(self) -> Text {
-  "descriptor {@descriptor} e0\nreport {hex(0, @reports[0])}\nreport {hex(1, @reports[1])}\n"
+  "descriptor {@descriptor} e0\n" + @sent.map(sent => "report {sent.hex}\n").join("")
+}
+
+// The numbers of the capture's lines that are damaged.
+pub fn Appliance.damaged_lines(self) -> List<Int> {
+  var numbers = List<Int>()
+  for at, sent in @sent {
+    if sent.bits is none { numbers.push(at + 2) }
+  }
+
+  numbers
 }
 
 // What decode should print for the capture.
 pub fn Appliance.status(self) -> Text {
   var text = ""
-  for report, bits in @reports {
-    text += "report {report}:"
-    for field in @fields.filter(field => field.settings.report == report) {
+  for sent in @sent {
+    bits = sent.bits else continue
+    text += "report {sent.report.number}:"
+    for field in @fields.filter(field => field.settings.report == sent.report) {
       var value = 0
       for i in 0..field.settings.width {
         is_sign = field.settings.minimum < 0 and i == field.settings.width - 1
@@ -149,14 +202,40 @@ pub fn Appliance.status(self) -> Text {
 }
 
 // What set should print, or none if it should refuse.
-pub fn Appliance.command(self, field: Field, value: Int) -> Text? {
-  if field.role is :status or field.remark(value) != "" { return none }
-  var bits = copy @reports[field.settings.report]
-  for i in 0..field.settings.width {
-    bits[field.offset + i] = value.floor_div(Int(2).pow(i)).floor_mod(2)
+pub fn Appliance.commands(self, wanted: [(Field, Int)]) -> Text? {
+  var text = ""
+  for report in @bit_counts.keys() {
+    changes = wanted.filter(((field, _)) => field.settings.report == report)
+    if changes.is_empty() { continue }
+    last = try @sent.last_where(sent => sent.report == report or sent.bits is none)
+    var bits = copy try last.bits
+    for (field, value) in changes {
+      if field.role is :status or field.remark(value) != "" { return none }
+      for i in 0..field.settings.width {
+        bits[field.offset + i] = value.floor_div(Int(2).pow(i)).floor_mod(2)
+      }
+    }
+
+    text += hex(report, bits) + "\n"
   }
 
-  hex(field.settings.report, bits) + "\n"
+  text
+}
+
+// Turns requests into different settings with values that they allow, and the arguments for those.
+pub fn Appliance.choose(self, requests: [Request]) -> (List<(Field, Int)>, Text) {
+  var left = @fields.filter(field => field.role is :setting)
+  var wanted = List<(Field, Int)>(), arguments = ""
+  for request in requests.first_items(left.size) {
+    field = left.remove(request.setting % left.size)
+    Settings { minimum, maximum, step, .. } = field.settings
+    value = minimum + step * (request.steps % ((maximum - minimum) / step + 1))
+    spellings = field.spellings(value)
+    arguments += " {field.name}={spellings[request.spelling % spellings.size]}"
+    wanted.push((field, value))
+  }
+
+  (wanted, arguments)
 }
 
 // Values at and around each end of the range.
@@ -190,8 +269,8 @@ fn Field.remark(self, value: Int) -> Str {
   if value.floor_mod(step) == minimum.floor_mod(step) { "" } else { " (off step)" }
 }
 
-fn hex(report: Int, bits: [Int]) -> Text {
-  var text = report.hex(2)
+fn hex(report: Report, bits: [Int]) -> Text {
+  var text = report.number.hex(2)
   for byte in bits.chunks(8) {
     var number = 0
     for i, bit in byte { number += bit * Int(2).pow(i) }
