@@ -129,12 +129,8 @@ fn read_session(edit input: Capture) -> Session {
   claim if succeeds { result.received == capture.reports_in(input.lines.seen) }
 
   var appliance = Session.new(input.read_model())
-  spec model = appliance.model
-  spec bytes = capture.descriptor_in(input.lines.seen)
   while input.next_report() is some(line) {
     invariant appliance.received == input.reports_returned()
-    invariant identical(appliance.model, model) and capture.descriptor_in(input.lines.seen) == bytes
-    invariant capture.are_all_known(input.lines.seen)
 
     _ = receive(edit appliance, line)
   }

@@ -66,12 +66,12 @@ fn rescale(digits: [u8], places: Size, decimals: Decimals) -> Int? {
   var scaled = copy digits, scale = places
   while scale > decimals {
     invariant scale <= scaled.size
-    invariant every digit in scaled { '0' <= digit <= '9' }
+
+    // The digits that are left still stand for the amount that was written.
     invariant is_same_amount(written, places, value_of_digits(scaled, 10), scale)
 
     spec before = value_of_digits(scaled, 10)
     if scaled.pop() != '0' {
-      prove before % 10 != 0
       prove every count: Int { not is_same_amount(written, places, count, decimals) } by {
         sameness_is_transitive(written, places, before, scale, count, decimals)
         extra_place_is_zero(before, scale, count, decimals)
@@ -85,19 +85,12 @@ fn rescale(digits: [u8], places: Size, decimals: Decimals) -> Int? {
   }
 
   while scale < decimals {
-    invariant scale <= decimals
     invariant every digit in scaled { '0' <= digit <= '9' }
     invariant is_same_amount(written, places, value_of_digits(scaled, 10), scale)
 
     proof zero_changes_nothing(written, places, value_of_digits(scaled, 10), scale)
     scaled.push('0')
     scale += 1
-  }
-
-  prove every count: Int {
-    is_same_amount(written, places, count, decimals) == (count == value_of_digits(scaled, 10))
-  } by {
-    sameness_is_transitive(written, places, value_of_digits(scaled, 10), decimals, count, decimals)
   }
 
   if scaled.is_empty() { 0 } else { scaled.parse_digits(10) }

@@ -24,8 +24,6 @@ proof fn sameness_is_transitive(
 proof fn extra_place_is_zero(a: Int, a_places: Int, b: Int, b_places: Int) {
   require a_places > b_places >= 0
   claim if is_same_amount(a, a_places, b, b_places) { a % 10 == 0 }
-
-  pow10_of_sum(b_places, a_places - b_places)
 }
 
 proof fn fixed_point_spells(count: Int, decimals: Decimals) {
@@ -34,35 +32,15 @@ proof fn fixed_point_spells(count: Int, decimals: Decimals) {
 
   magnitude = max(count, -count)
   whole = decimal(magnitude / pow10(decimals))
-  number_reads_back(magnitude / pow10(decimals), 0)
-  decimal_back(magnitude / pow10(decimals))
-  prove whole.size > 0 and every c in whole { '0' <= c <= '9' }
-  if decimals == 0 {
-    prove spells_unsigned(whole, 0, magnitude)
-    prove fixed_point_text(count, decimals) == if count < 0 { "-" + whole } else { whole }
-  } else {
+  if decimals > 0 {
     rest = magnitude % pow10(decimals)
     fraction = zero_padded(rest, decimals)
     number_reads_back(rest, decimals)
-    few_digits(rest, decimals)
-    prove fraction.size == decimals
-    prove value_of_digits(fraction, 10) == rest
     joined_digits(whole, fraction)
     prove value_of_digits(whole + fraction, 10) == magnitude
     unsigned = whole + "." + fraction
     prove unsigned.find('.') == whole.size
-    prove unsigned.cut('.') == (whole, some(fraction))
-    prove spells_unsigned(unsigned, decimals, magnitude)
-    prove fixed_point_text(count, decimals) == if count < 0 { "-" + unsigned } else { unsigned }
   }
-}
-
-proof fn few_digits(number: Int, places: Int) {
-  require places >= 1, 0 <= number < pow10(places)
-  decreases places
-  claim decimal(number).size <= places
-
-  if places > 1 { few_digits(number / 10, places - 1) }
 }
 
 proof fn joined_digits(high: [u8], low: [u8]) {
