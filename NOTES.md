@@ -14,7 +14,8 @@
    that the appliance sent.
 3. A value outside the model's range or step is refused, never rounded. Every other value is accepted.
 4. No two fields share a bit, and every field lies inside its report.
-5. A shared setting lasts until it's changed or restored. A name is used for one field only.
+5. A shared setting lasts until it's changed or restored. A name is used for one field only, and
+   no two fields have the same one.
 6. I never get a command that's built on a stale or damaged report, or only some of the commands
    that I asked for.
 
@@ -24,6 +25,7 @@
   warns of each damaged report, and still succeeds if it has the ones that it needs.
 - A line that's neither `descriptor` nor `report`, or a descriptor after a report, stops the run.
   `layout` reads no further than the first report.
+- A line ends with LF or CR LF. A CR alone counts as a space, so it doesn't end a comment.
 - `decode` shows a value that's out of range or off step as it was sent, with a remark, and that
   isn't an error. A command keeps such a value unless its field is named.
 - A setting that already has the wanted value still gets a command. Naming one twice is an error.

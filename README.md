@@ -76,18 +76,47 @@ Items 1 to 7 are the shared settings. Each field needs a name that no other has,
 fits its width. It's stored in two's complement if its minimum is negative, and is otherwise unsigned.
 
 ## What's proved, and what's only tested
-These are proved, for every input:
-- A command differs from the latest report only inside the fields that were named, and each of those
-  reads back as the value that was asked for. Each report with a named field gets one, and no other.
-- Settings are refused exactly when a name is unknown or is a status, a value can't be read or is out
-  of range or off step, or there's no current report to build on. Then no command is printed.
-- A field's value is the number that its bits spell, signed or not.
-- No two fields share a bit, and every field lies inside its report.
-- A shared setting lasts until its own item or a restore changes it, and a restore brings back what
-  was saved. A field is declared with the current settings and the waiting name, which it uses up.
-- A good report replaces only the one with its number. After a damaged one, none is current.
+These are proved for every input, of each run that doesn't panic. Nothing proves that none does:
+indexes, arithmetic and the ranges of types are checked at run time wherever they aren't proved.
 
-These are only tested: reading the command line and the capture's lines, splitting a descriptor into
-items, which descriptors are refused (such as for a repeated name), converting values to and from
-decimal text, and printing. The tests compare `decode` and `set` with a plain model on generated
-descriptors, and run 100,000 fields and a million reports through the built program.
+**Values**
+- A value that you type is read as exactly the decimal number that it spells, and is never rounded.
+  A value that's shown spells exactly its number.
+- A field's value is the number that its bits spell, signed or not.
+
+**`set`**
+- A command differs from the latest report only inside the fields that were named, and each of those
+  reads back as the value that was typed. Each report with a named field gets one, and no other.
+- The latest report is the last one with that number in the capture, which is read to its end. If a
+  damaged report follows it, there's none. If a line is of no known kind, there's no command.
+- Once the capture has been read, settings are refused exactly when a name is unknown or is a status,
+  a value can't be read or is out of range or off step, or there's no latest report to build on.
+- Standard output is exactly those commands, in hex. After a refusal, it's empty.
+
+**`decode`**
+- Each line has the values in the report that was just read, with the right remarks. That every good
+  report gets a line is only tested.
+
+**Descriptors**
+- An item that's accepted means what the table above says, and each is applied once, in order.
+- A shared setting lasts until its own item or a restore changes it, and a restore brings back what
+  was saved.
+- A field has the current settings and the waiting name, which it uses up. It goes at the end of the
+  current report, as padding does. No item changes an earlier field or another report.
+- No two fields share a name or a bit, and every field lies inside its report.
+- A well-formed item is refused only if it lacks a name, a setting or a save that it needs, if its
+  field's name is taken or its range is empty or too wide, or if it leaves a name without a field.
+
+The proofs begin with the lines that the standard library reads, and with the NAME=VALUE arguments.
+They end with the text that's handed to it to print. The claims about descriptors are about one item
+at a time. No proof can show that a real appliance uses this format (see NOTES.md).
+
+These are only tested:
+- parsing the command line, passing its arguments on, opening the capture and splitting it into lines
+- that a valid capture or item is never refused as malformed, and which names and units are valid
+- the settings' first values, and that a descriptor ends at its end item with the model built so far
+- the order of the commands, what `layout` prints, the messages and most exit codes
+
+The tests compare `decode` and `set` with a plain model that shares no code with them. It generates
+descriptors with decimals, units and status fields, reports that are repeated or damaged, and several
+settings at once. They also run 100,000 fields and a million reports through the built program.
