@@ -100,7 +100,12 @@ fn print_commands(wanted: Wanted, take input: Capture) -> u8 {
   }
 
   claim if fails or result != 0 { io.printed() == "" }
-  claim if succeeds { (result == 0) == (changes.commands returned _) }
+
+  // Once the capture has been read, only `changes.commands` may refuse.
+  claim if fails { read_session failed _ }
+  claim if succeeds {
+    changes.commands called and (result == 0) == (changes.commands returned _)
+  }
 
   appliance = read_session(edit input)
   commands = changes.commands(appliance, wanted) catch refusal {
