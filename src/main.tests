@@ -161,6 +161,14 @@ test "set builds on the last report, whatever is around it" with scenarios {
   })
 }
 
+test "a comment that ends with a lone CR doesn't hide the next report" with scenarios {
+  capture = "{tiny}report 01 a0 # before\rreport 01 b0\n"
+  with_tool(() => {
+    expect run_command(each("set - a=1", "decode -"), input: capture)
+      == failed(2, "line 2: a comment has to end with LF or CR LF")
+  })
+}
+
 test "a capture that's cut off inside its last report gives no command" with scenarios {
   last = "report 01 b0"
   size = each(1..last.size)
