@@ -4,6 +4,9 @@ import io
 import ./descriptor { Model }
 import ./lines { Lines }
 
+// These don't end a capture's lines, but Unicode says that they end a line of text.
+const other_line_endings: List<Text> = ["\r", "\u{b}", "\u{c}", "\u{85}", "\u{2028}", "\u{2029}"]
+
 // A fault after which the rest of the capture can't be trusted.
 pub data BadCapture { message: Text }
 
@@ -29,8 +32,19 @@ pub spec fn descriptor_in(texts: [List<u8>]) -> [u8] {
 
 // Whether every line is blank, a descriptor or a report. Any other may have been a newer report.
 pub spec fn are_all_known(texts: [List<u8>]) -> Bool {
-  every text in texts {
-    if words_in(text).first() is some(keyword) { keyword == "descriptor" or keyword == "report" }
+  every text in texts { is_known(text) }
+}
+
+spec fn is_known(text: [u8]) -> Bool {
+  words = words_in(text)
+  (words.is_empty() or words[0] == "descriptor" or words[0] == "report")
+    and is_one_line(text.cut('#').1 else [])
+}
+
+// Whether a comment is blank from any line ending on, so that no report can be hidden in it.
+spec fn is_one_line(comment: [u8]) -> Bool {
+  every at, byte in comment {
+    byte.is_space() or every ending in other_line_endings { not comment[..at + 1].contains(ending) }
   }
 }
 
@@ -149,10 +163,7 @@ fn next_line(edit input: Lines) -> Line? {
 
 // Returns none if the line is blank or just a comment.
 fn parse_line(text: [u8], number: Int) -> Line? {
-  claim succeeds
-    == (words_in(text).is_empty()
-      or words_in(text)[0] == "descriptor"
-      or words_in(text)[0] == "report")
+  claim succeeds == is_known(text)
   claim if succeeds {
     if result is some(line) {
       words_in(text).first() == line.kind.name and line.bytes == bytes_in(text)

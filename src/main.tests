@@ -169,6 +169,44 @@ test "a comment that ends with a lone CR doesn't hide the next report" with scen
   })
 }
 
+// Every way that Unicode lets a line end, and two that serial consoles write.
+table Ending          | text: Str {
+  lf                  | "\n"
+  cr_lf               | "\r\n"
+  cr_cr_lf            | "\r\r\n"
+  lf_cr               | "\n\r"
+  cr                  | "\r"
+  vertical_tab        | "\u{b}"
+  form_feed           | "\u{c}"
+  next_line           | "\u{85}"
+  line_separator      | "\u{2028}"
+  paragraph_separator | "\u{2029}"
+}
+
+data LineEnd { has_comment: Bool, ending: Ending }
+
+test "however lines end, the last report is used or there's a complaint" (
+  first: LineEnd,
+  others: List<LineEnd>,
+) with scenarios {
+  ends = [first] + others
+  gap = ends.map(end => (if end.has_comment { "# note" } else { "" }) + end.ending.text).join("")
+  capture = "{tiny}report 01 a0{gap}report 01 b5\n"
+  has_to_work = ends.all(end => end.ending.text.has('\n'))
+  with_tool(() => {
+    changed = run_command("set - a=1", input: capture)
+    decoded = run_command("decode -", input: capture)
+    if has_to_work or lines_blamed(changed).is_empty() {
+      expect changed == printed(["01 b1"])
+      expect decoded == printed(["report 1: a=0", "report 1: a=5"])
+    } else {
+      // If only the first report is damaged, set warns of it and uses the second.
+      expect changed.stdout == if changed.exit_code == 0 { "01 b1\n" } else { "" }
+      expect decoded.exit_code != 0 and lines_blamed(decoded) == lines_blamed(changed)
+    }
+  })
+}
+
 test "a capture that's cut off inside its last report gives no command" with scenarios {
   last = "report 01 b0"
   size = each(1..last.size)
