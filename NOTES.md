@@ -25,7 +25,9 @@
   warns of each damaged report, and still succeeds if it has the ones that it needs.
 - A line that's neither `descriptor` nor `report`, or a descriptor after a report, stops the run.
   `layout` reads no further than the first report.
-- A line ends with LF or CR LF. A CR alone counts as a space, so it doesn't end a comment.
+- A line ends with LF or CR LF. Any other line break in a comment, such as a lone CR or U+2028, stops
+  the run, since it could hide a report. CRs and form feeds count as spaces outside a comment, and
+  at its end.
 - `decode` shows a value that's out of range or off step as it was sent, with a remark, and that
   isn't an error. A command keeps such a value unless its field is named.
 - A setting that already has the wanted value still gets a command. Naming one twice is an error.

@@ -88,7 +88,8 @@ indexes, arithmetic and the ranges of types are checked at run time wherever the
 - A command differs from the latest report only inside the fields that were named, and each of those
   reads back as the value that was typed. Each report with a named field gets one, and no other.
 - The latest report is the last one with that number in the capture, which is read to its end. If a
-  damaged report follows it, there's none. If a line is of no known kind, there's no command.
+  damaged report follows it, there's none. If a line is of no known kind, or a comment goes on past
+  a line break such as a lone CR, there's no command.
 - Once the capture has been read, settings are refused exactly when a name is unknown or is a status,
   a value can't be read or is out of range or off step, or there's no latest report to build on.
 - Standard output is exactly those commands, in hex. After a refusal, it's empty.

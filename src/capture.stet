@@ -172,7 +172,12 @@ fn parse_line(text: [u8], number: Int) -> Line? {
     }
   }
 
-  (content, _) = text.cut('#')
+  (content, comment) = text.cut('#')
+  trimmed = (comment else []).trim_end()  // Serial consoles may end a line with CR CR LF.
+  if other_line_endings.any(ending => trimmed.contains(ending)) {
+    fail fault(number, "a comment has to end with LF or CR LF")
+  }
+
   words = content.words().list()
   keyword = try words.first()
   kind = Kind.from_name(keyword.utf8_lossy())
