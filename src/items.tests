@@ -1,3 +1,4 @@
+import unicode
 import ./helpers { bytes_of }
 
 // Reads an item, which has to use all of the bytes.
@@ -70,4 +71,26 @@ test "a unit can't make 2 look like another value, or like two fields" {
   expect item("73 ef bc 95") fails :bad_unit  // A full-width 5.
   expect item("72 2c 35") fails :bad_unit  // A decimal comma and 5.
   expect item("76 e3 85 a4 62 3d 31") fails :bad_unit  // A blank Hangul filler and b=1.
+}
+
+// What a reader takes a character for on a terminal. Every digit is given as 0, and every decimal
+// separator as a point.
+fn appearance(char: Char) -> Str {
+  if unicode.char_width(char) == 0 { return "" }
+  if char.is_space() or unicode.is_default_ignorable(char) or char == '\u{2800}' { return " " }
+  plain = unicode.nfkd("{char}").char_list()[0]
+  if unicode.is_digit(plain) { "0" } else if plain is '.' | ',' | '\u{66b}' { "." } else { "x" }
+}
+
+test "whatever its characters, a unit stands apart from its value and is one word" {
+  for code in 0..=0x10ffff {
+    char = Char.of(u32(code)) else continue
+    if unit("{char}5") is not none { expect appearance(char) == "x" }
+    if unit("C{char}b=1") is not none { expect appearance(char) != " " }
+  }
+}
+
+test "units in other scripts are accepted, with their marks and joiners" {
+  text = each("℃", "ºC", "µg/m³", "‰", "/min", "分", "万", "นาที", "मिनट", "میلی\u{200c}متر")
+  expect unit(text) == text
 }
