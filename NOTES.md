@@ -36,3 +36,5 @@
 - A name has to be followed by its field before any other name, padding or the end. Saving and
   restoring don't affect it. A save needs no restore.
 - Names and units are case-sensitive, and units are never converted.
+- In a unit, a character that shows as a gap counts as a space, and one such as `²` or `½` counts as
+  a digit. So `m²` is a unit, but `⁰C`, with a raised zero for the degree sign, isn't.

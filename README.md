@@ -63,7 +63,7 @@ up to five bytes. Only a minimum or a maximum is signed, so a maximum of 255 is 
 | 4 | maximum | a number | unset |
 | 5 | step | 1 or more, counted from the minimum | 1 |
 | 6 | decimals | 0 to 9. With 1, a value, bound or step of 215 means 21.5 | 0 |
-| 7 | unit | printable UTF-8 with no spaces, not beginning with a digit or a point | empty |
+| 7 | unit | printable UTF-8 with no spaces, not beginning with a digit in any script, a decimal point or comma, or a character with no width | empty |
 | 8 | save | none. Puts the settings above on a stack | |
 | 9 | restore | none. Takes the latest saved settings off it | |
 | a | name | for the next field only: an ASCII letter, then letters, digits, `_` or `-` | |

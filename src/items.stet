@@ -1,5 +1,6 @@
 // Splits a descriptor's bytes into items. README.md describes the encoding.
 import cursor { Cursor }
+import unicode
 import ./bits { Width }
 import ./formats { Step, Unit, Value }
 import ./layouts { Role }
@@ -35,7 +36,7 @@ pub table BadItem | message: Str {
   bad_decimals    | "a field has from 0 to 9 decimals"
   bad_padding     | "padding is from 0 to 65535 bits"
   bad_name        | "a name is an ASCII letter and then letters, digits, _ or -"
-  bad_unit        | "a unit is printable UTF-8 with no spaces, and doesn't begin with a digit or a point"
+  bad_unit        | "a unit is printable UTF-8 with no spaces, and can't look like more of a number"
 }
 
 // Reads the next item.
@@ -150,9 +151,26 @@ fn name(data: [u8]) -> Text? {
   if is_valid { try data.utf8() } else { none }
 }
 
-// A unit is printed between a number and the next field, so it mustn't look like that field.
+// A unit is printed between a number and the next field, so it mustn't look like part of either.
 fn unit(data: [u8]) -> Unit? {
   text = try data.utf8()
-  if text.chars.any(char => char.is_space() or char.is_unsafe_to_print()) { return none }
+  if text.chars.any(char => looks_blank(char) or char.is_unsafe_to_print()) { return none }
+
+  // The normal form has a plain digit or point in place of a raised or full-width one.
+  if unicode.nfkd(text).char_list().first() is some(first) and not ends_number(first) {
+    return none
+  }
+
   Unit.of(text)
+}
+
+// A joiner takes no room, and some languages need one in a word. U+2800 is the empty Braille cell.
+fn looks_blank(char: Char) -> Bool {
+  is_filler = unicode.is_default_ignorable(char) and unicode.char_width(char) > 0
+  char.is_space() or is_filler or char == '\u{2800}'
+}
+
+// Whether a reader can see that a number stops before this character. U+066B is the Arabic point.
+fn ends_number(char: Char) -> Bool {
+  unicode.char_width(char) > 0 and not unicode.is_digit(char) and char is not '.' | ',' | '\u{66b}'
 }
