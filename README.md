@@ -100,6 +100,8 @@ indexes, arithmetic and the ranges of types are checked at run time wherever the
 
 **Descriptors**
 - An item that's accepted means what the table above says, and each is applied once, in order.
+  The settings begin with the table's first values, and nothing changes between items. The model is
+  the one that the end item leaves, and nothing follows that item.
 - A shared setting lasts until its own item or a restore changes it, and a restore brings back what
   was saved.
 - A field has the current settings and the waiting name, which it uses up. It goes at the end of the
@@ -109,13 +111,12 @@ indexes, arithmetic and the ranges of types are checked at run time wherever the
   field's name is taken or its range is empty or too wide, or if it leaves a name without a field.
 
 The proofs begin with the lines that the standard library reads, and with the NAME=VALUE arguments.
-They end with the text that's handed to it to print. The claims about descriptors are about one item
-at a time. No proof can show that a real appliance uses this format (see NOTES.md).
+They end with the text that's handed to it to print. No proof can show that a real appliance uses
+this format (see NOTES.md).
 
 These are only tested:
 - parsing the command line, passing its arguments on, opening the capture and splitting it into lines
 - that a valid capture or item is never refused as malformed, and which names and units are valid
-- the settings' first values, and that a descriptor ends at its end item with the model built so far
 - the order of the commands, what `layout` prints, the messages and most exit codes
 
 The tests compare `decode` and `set` with a plain model that shares no code with them. It generates

@@ -78,12 +78,34 @@ pub fn parse(bytes: [u8]) -> Model {
       and items.read never failed
   }
 
-  var input = cursor.new(bytes), builder = Builder {}, has_ended = false
-  while not has_ended {
+  // Each item is read from where the last one stopped, and applied to just what that one left.
+  claim before items.read(input) {
+    (items.read never called and input.rest == bytes)
+      or (last items.read(previous) returned _ and input.rest == previous.rest)
+  }
+
+  claim before Builder.apply(builder, _) {
+    (Builder.apply never called and builder.is_new())
+      or (last Builder.apply(previous, item) returned _
+        and item is not :end
+        and identical(builder, previous))
+  }
+
+  // The result is the model as the end item left it, and no bytes follow that item.
+  claim if succeeds {
+    last Builder.apply(builder, item) returned _
+      and item is :end
+      and identical(result, builder.model)
+      and last items.read(input) returned _
+      and input.rest.is_empty()
+  }
+
+  var input = cursor.new(bytes), builder = Builder {}
+  loop {
     offset = input.position()
     item = items.read(edit input) catch e { fail BadDescriptor { offset, reason: e.message } }
     builder.apply(item) catch e { fail BadDescriptor { offset, reason: e.message } }
-    has_ended = item is :end
+    if item is :end { break }
   }
 
   if not input.is_at_end() {
@@ -148,6 +170,22 @@ fn Builder.declare(edit self, role: Role) {
   if @used_names.has(name) { fail BadDeclaration.repeated_name }
   @model.get_or_insert(report, Layout.new()).add_field(name, role, format)
   @used_names.add(name)
+}
+
+// Whether nothing has been declared or saved, and the settings have README.md's first values.
+spec fn Builder.is_new(self) -> Bool {
+  @model.is_empty()
+    and @saved.is_empty()
+    and @name is none
+    and @settings is Settings {
+      report: none,
+      width: none,
+      minimum: 0,
+      maximum: none,
+      step: 1,
+      decimals: 0,
+      unit: "",
+    }
 }
 
 // Whether this item may come next in a descriptor.
