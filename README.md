@@ -95,8 +95,8 @@ indexes, arithmetic and the ranges of types are checked at run time wherever the
 - Standard output is exactly those commands, in hex. After a refusal, it's empty.
 
 **`decode`**
-- Each line has the values in the report that was just read, with the right remarks. That every good
-  report gets a line is only tested.
+- Each line has the values in the report that was just read, with the right remarks.
+- Unless it stops at a malformed capture or a failed read, every good report gets one line, in order.
 
 **Descriptors**
 - An item that's accepted means what the table above says, and each is applied once, in order.

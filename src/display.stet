@@ -1,7 +1,9 @@
 // The text that the commands print.
 import codec
 import unicode
+import ./descriptor { Model }
 import ./layouts { Field, Layout }
+import ./session
 
 // A heading, and then a row for each field.
 pub fn layout_lines(report: u8, layout: Layout) -> List<Text> {
@@ -31,6 +33,19 @@ pub fn status_line(report: u8, layout: Layout, payload: [u8]) -> Text {
   }
 
   line
+}
+
+// A line for each message that isn't damaged, in order.
+pub spec fn reports_text(model: Model, messages: [List<u8>?]) -> [u8] {
+  messages.flat_map(message => report_text(model, message))
+}
+
+spec fn report_text(model: Model, message: List<u8>?) -> [u8] {
+  if message is some(bytes) and session.is_good(model, bytes) {
+    status_text(bytes[0], model[bytes[0]].fields, bytes[1..]) + "\n"
+  } else {
+    []
+  }
 }
 
 pub spec fn status_text(report: u8, fields: [Field], payload: [u8]) -> [u8] {

@@ -41,7 +41,10 @@ fn main() -> u8 {
 fn run(command: Command) -> u8 {
   match command {
     :layout(file) => print_layouts(open(file))
-    :decode(file) => print_reports(open(file))
+    :decode(file) => {
+      var input = open(file)
+      print_reports(edit input)
+    }
     :set(file, assignments) => print_commands(parse_assignments(assignments), open(file))
   }
 }
@@ -56,7 +59,7 @@ fn print_layouts(take input: Capture) -> u8 {
   0
 }
 
-fn print_reports(take input: Capture) -> u8 {
+fn print_reports(edit input: Capture) -> u8 {
   proved require input.lines.seen.is_empty()
 
   // Each line shows the report that has just been read, by the capture's own model.
@@ -69,8 +72,24 @@ fn print_reports(take input: Capture) -> u8 {
       and text == display.status_text(report, layout.fields, bytes[1..])
   }
 
+  // Every good report in the capture gets a line, and the exit code says if any was damaged.
+  claim if succeeds {
+    input.lines.has_ended and capture.are_all_known(input.lines.seen)
+  }
+
+  claim if succeeds {
+    spec messages = capture.reports_in(input.lines.seen)
+    last Capture.read_model returned model
+      and io.printed() == display.reports_text(model, messages)
+      and (result == 0) == session.are_all_good(model, messages)
+  }
+
   var appliance = Session.new(input.read_model()), exit_code = u8(0)
   while input.next_report() is some(line) {
+    invariant appliance.received == input.reports_returned()
+    invariant io.printed() == display.reports_text(appliance.model, appliance.received)
+    invariant (exit_code == 0) == session.are_all_good(appliance.model, appliance.received)
+
     if receive(edit appliance, line) is some(report) {
       Console.print(display.status_line(report, appliance.model[report], appliance.latest[report]))
     } else {

@@ -52,7 +52,11 @@ pub proof fn current_is_never_stale(model: Model, messages: [List<u8>?], report:
   }
 }
 
-spec fn is_good(model: Model, bytes: [u8]) -> Bool {
+pub spec fn are_all_good(model: Model, messages: [List<u8>?]) -> Bool {
+  every message in messages { message is some(bytes) and is_good(model, bytes) }
+}
+
+pub spec fn is_good(model: Model, bytes: [u8]) -> Bool {
   bytes.size > 0 and fits(model, bytes[0], bytes[1..])
 }
 
