@@ -92,7 +92,8 @@ indexes, arithmetic and the ranges of types are checked at run time wherever the
   a line break such as a lone CR, there's no command.
 - Once the capture has been read, settings are refused exactly when a name is unknown or is a status,
   a value can't be read or is out of range or off step, or there's no latest report to build on.
-- Standard output is exactly those commands, in hex. After a refusal, it's empty.
+- Standard output is exactly those commands, in hex and in the descriptor's order. After a refusal,
+  it's empty.
 
 **`decode`**
 - Each line has the values in the report that was just read, with the right remarks.
@@ -115,9 +116,9 @@ They end with the text that's handed to it to print. No proof can show that a re
 this format (see NOTES.md).
 
 These are only tested:
-- parsing the command line, passing its arguments on, opening the capture and splitting it into lines
+- parsing the command line, choosing the command, opening the capture and splitting it into lines
 - that a valid capture or item is never refused as malformed, and which names and units are valid
-- the order of the commands, what `layout` prints, the messages and most exit codes
+- what `layout` prints, the messages and most exit codes
 
 The tests compare `decode` and `set` with a plain model that shares no code with them. It generates
 descriptors with decimals, units and status fields, reports that are repeated or damaged, and several

@@ -40,9 +40,14 @@ pub fn commands(appliance: Session, wanted: Wanted) -> Map<u8, List<u8>> {
   // No affected report is left out, and no other is sent.
   claim if succeeds {
     every report: u8 {
-      result.has(report)
-        == (appliance.model.get(report) is some(layout) and is_affected(layout, wanted))
+      result.has(report) == needs_command(appliance.model, report, wanted)
     }
+  }
+
+  // The commands are in the descriptor's order.
+  claim if succeeds {
+    result.keys()
+      == appliance.model.keys().filter(report => needs_command(appliance.model, report, wanted))
   }
 
   // Each command has the wanted values, and the latest report's bits everywhere else.
@@ -62,6 +67,10 @@ pub fn commands(appliance: Session, wanted: Wanted) -> Map<u8, List<u8>> {
 
   var payloads = Map<u8, List<u8>>()
   for report, layout in appliance.model {
+    invariant payloads.keys()
+      == appliance.model.keys()[..appliance.model.size - _rest.size()]
+        .filter(done => needs_command(appliance.model, done, wanted))
+
     if not is_affected(layout, wanted) { continue }
     latest = appliance.latest.get(report) else fail Refusal.no_report(report)
     payloads[report] = changed_payload(layout, wanted, latest)
@@ -85,6 +94,10 @@ fn field_names(model: Model) -> Set<Text> {
   }
 
   names
+}
+
+spec fn needs_command(model: Model, report: u8, wanted: Wanted) -> Bool {
+  model.get(report) is some(layout) and is_affected(layout, wanted)
 }
 
 fn is_affected(layout: Layout, wanted: Wanted) -> Bool {

@@ -26,6 +26,15 @@ const refused: u8 = 1
 const bad_input: u8 = 2
 
 fn main() -> u8 {
+  // Nothing is added to what a command prints. `cli` prints the help.
+  claim never uses Stdout except [
+    cli.read,
+    cli.report,
+    print_layouts,
+    print_reports,
+    print_commands,
+  ]
+
   command = cli.read<Command>("appliance") catch e { return cli.report(e) }
   run(command) catch e {
     match e {
@@ -39,6 +48,11 @@ fn main() -> u8 {
 }
 
 fn run(command: Command) -> u8 {
+  // `set` is given the settings from the command line.
+  claim before print_commands(wanted, _) {
+    command is :set(_, assignments) and last parse_assignments(assignments) returned wanted
+  }
+
   match command {
     :layout(file) => print_layouts(open(file))
     :decode(file) => {
