@@ -76,8 +76,9 @@ Items 1 to 7 are the shared settings. Each field needs a name that no other has,
 fits its width. It's stored in two's complement if its minimum is negative, and is otherwise unsigned.
 
 ## What's proved, and what's only tested
-These are proved for every input, of each run that doesn't panic. Nothing proves that none does:
-indexes, arithmetic and the ranges of types are checked at run time wherever they aren't proved.
+These are proved for every input, of each run that doesn't panic. The program's own code is proved
+to panic only if a report has over 2^56 bits, the count of lines overflows, or a fault in a descriptor
+lies on none of its lines. That leaves out the libraries, and running out of memory.
 
 **Values**
 - A value that you type is read as exactly the decimal number that it spells, and is never rounded.

@@ -21,6 +21,8 @@ fn field_row(field: Field) -> List<Text> {
 
 // A value that breaks the model's own limits is shown as it was sent, with a remark.
 pub fn status_line(report: u8, layout: Layout, payload: [u8]) -> Text {
+  require payload.size == layout.byte_count()
+
   claim result == status_text(report, layout.fields, payload)
 
   var line = "report {report}:"

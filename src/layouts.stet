@@ -64,11 +64,16 @@ pub fn Layout.add_field(edit self, name: Str, role: Role, format: Format) {
   claim @bit_count == old @bit_count + format.width
 
   @fields.push(Field { name, role, offset: @bit_count, format })
-  @bit_count += format.width
+  @bit_count = add_bits(@bit_count, format.width)
 }
 
 pub fn Layout.add_padding(edit self, bit_count: Size) {
   claim @fields == old @fields and @bit_count == old @bit_count + bit_count
 
-  @bit_count += bit_count
+  @bit_count = add_bits(@bit_count, bit_count)
+}
+
+// It would take a descriptor of terabytes to pass this limit.
+fn add_bits(bit_count: Size, more: Size) -> Size {
+  Size.of(bit_count + more) else panic("a report has at most 2^56 bits")
 }

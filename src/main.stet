@@ -1,4 +1,6 @@
 // The command line of `appliance`, which README.md describes.
+must only panic explicitly
+
 import cli
 import io
 import system
