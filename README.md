@@ -40,6 +40,7 @@ A value is an optional `+` or `-`, and then digits with at most one point, so `2
 | 1 | `set` refused, and printed no command, or `decode` met a damaged report and went on |
 | 2 | The command line, the capture or its descriptor is malformed, or the file can't be read |
 | 101 | The output couldn't be written |
+| 141 | The pipe that it was writing to was closed, as by `head` |
 
 ## Captures
 A capture is the text of one connection: `descriptor` lines, whose bytes are joined, and then a

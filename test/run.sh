@@ -37,5 +37,14 @@ test ! -s out
 expect_exit 2 layout missing
 grep -q 'no such file or folder' err
 
+# Output that's lost is never reported as success.
+code=0
+"$PROGRAM" set capture a=9 >&- 2> err || code=$?
+test "$code" = 101
+
+{ cat capture; yes 'report 01 f3' | head -n 200000; } > long
+{ "$PROGRAM" decode long || echo $? > code; } | head -n 1 > out
+test "$(cat code)" = 141
+
 expect_exit 0 --help
 grep -q usage out
