@@ -7,6 +7,13 @@
 - **Is a command the same shape as a report?** SPEC.md says that a change keeps every other bit of
   the latest report, so a command is taken to be that report with the settings changed. There is no
   checksum or sequence number to update.
+- **Does a report have a checksum?** None is assumed, so a report with one hex digit changed to
+  another looks good, and `set` copies its wrong bits into the command.
+- **Should `layout` and `set` answer on a live connection?** `layout` waits for the first report, and
+  `set` for the end of its input. Of a file that's still growing, they read what was there when it was
+  opened. They could answer at the end item, and at the first report that will do.
+- **Is there a fixed list of units?** None is assumed, so a model may have one such as `e3`, `-5` or
+  the letter `O`, and then 2 is shown as `2e3`, `2-5` or `2O`. A list would rule those out.
 
 ## Rules that must always hold
 1. Changing a setting leaves every other bit as it was in the latest report.
