@@ -73,7 +73,6 @@ fn rescale(digits: [u8], places: Size, decimals: Decimals) -> Int? {
     spec before = value_of_digits(scaled, 10)
     if scaled.pop() != '0' {
       prove every count: Int { not is_same_amount(written, places, count, decimals) } by {
-        sameness_is_transitive(written, places, before, scale, count, decimals)
         extra_place_is_zero(before, scale, count, decimals)
       }
 
@@ -81,14 +80,12 @@ fn rescale(digits: [u8], places: Size, decimals: Decimals) -> Int? {
     }
 
     scale -= 1
-    proof zero_changes_nothing(written, places, value_of_digits(scaled, 10), scale)
   }
 
   while scale < decimals {
     invariant every digit in scaled { '0' <= digit <= '9' }
     invariant is_same_amount(written, places, value_of_digits(scaled, 10), scale)
 
-    proof zero_changes_nothing(written, places, value_of_digits(scaled, 10), scale)
     scaled.push('0')
     scale += 1
   }

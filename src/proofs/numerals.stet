@@ -1,25 +1,6 @@
 // Lemmas about decimal digits.
 part of numerals
 
-// A zero at the end of the decimals doesn't change the amount.
-proof fn zero_changes_nothing(a: Int, a_places: Int, b: Int, b_places: Int) {
-  require b_places >= 0
-  claim is_same_amount(a, a_places, 10 * b, b_places + 1)
-    == is_same_amount(a, a_places, b, b_places)
-}
-
-proof fn sameness_is_transitive(
-  a: Int,
-  a_places: Int,
-  b: Int,
-  b_places: Int,
-  c: Int,
-  c_places: Int,
-) {
-  require is_same_amount(a, a_places, b, b_places)
-  claim is_same_amount(a, a_places, c, c_places) == is_same_amount(b, b_places, c, c_places)
-}
-
 // An amount only fits in fewer places if its last digit is zero.
 proof fn extra_place_is_zero(a: Int, a_places: Int, b: Int, b_places: Int) {
   require a_places > b_places >= 0
