@@ -120,6 +120,7 @@ this format (see NOTES.md).
 These are only tested:
 - parsing the command line, choosing the command, opening the capture and splitting it into lines
 - that a valid capture or item is never refused as malformed, and which names and units are valid
+- that the list of line breaks that a comment may not have is complete
 - what `layout` prints, the messages and most exit codes
 
 The tests compare `decode` and `set` with a plain model that shares no code with them. It generates
