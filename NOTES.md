@@ -1,30 +1,24 @@
 # Notes
 
 ## Open questions
-- **What are the real bytes?** SPEC.md gives no item codes, bit order or framing, so this program
-  defines its own, which README.md describes. They have never been tried on a real appliance. If the
-  maker has a format already, the program has to be changed to match it.
-- **Is a command the same shape as a report?** SPEC.md says that a change keeps every other bit of
-  the latest report, so a command is taken to be that report with the settings changed. There is no
-  checksum or sequence number to update.
-- **Does a report have a checksum?** None is assumed, so a report with one hex digit changed to
-  another looks good, and `set` copies its wrong bits into the command.
-- **Should `layout` and `set` answer on a live connection?** `layout` waits for the first report, and
-  `set` for the end of its input. Of a file that's still growing, they read what was there when it was
-  opened. They could answer at the end item, and at the first report that will do.
-- **Is there a fixed list of units?** None is assumed, so a model may have one such as `e3`, `-5` or
-  the letter `O`, and then 2 is shown as `2e3`, `2-5` or `2O`. A list would rule those out.
+None.
 
 ## Rules that must always hold
 1. Changing a setting leaves every other bit as it was in the latest report.
 2. The appliance is told exactly the value that I asked for, and a report shows exactly the value
    that the appliance sent.
-3. A value outside the model's range or step is refused, never rounded. Every other value is accepted.
+3. A value outside the model's range or step is refused, never rounded. Every other value is accepted,
+   unless the field has choices.
 4. No two fields share a bit, and every field lies inside its report.
 5. A shared setting lasts until it's changed or restored. A name is used for one field only, and
    no two fields have the same one.
 6. I never get a command that's built on a stale or damaged report, or only some of the commands
    that I asked for.
+7. A field with choices is never set to a value that isn't one of them, and each of a setting's
+   choices is accepted, by label or by number.
+8. Within a field, a label means exactly the number that the descriptor gave it, in all three
+   commands. What I set by a label decodes as that label.
+9. Nothing later in a descriptor changes the choices of a field that's already declared.
 
 ## Other rules
 - A report is damaged if its hex is bad, or its number or size doesn't match the descriptor. Since it
@@ -35,13 +29,20 @@
 - A line ends with LF or CR LF. Any other line break in a comment, such as a lone CR or U+2028, stops
   the run, since it could hide a report. CRs and form feeds count as spaces outside a comment, and
   at its end.
-- `decode` shows a value that's out of range or off step as it was sent, with a remark, and that
-  isn't an error. A command keeps such a value unless its field is named.
+- On a live connection, `layout` waits for the first report, and `set` for the end of its input. Of a
+  file that's still growing, they read what was there when it was opened.
+- `decode` shows a value that's out of range, off step or not a choice as it was sent, with a remark,
+  and that isn't an error. A command keeps such a value unless its field is named.
+- Choices only have to fit the range and step when a field is declared, so a list that no field takes
+  may have any numbers.
+- `set` refuses a status as a status, without listing its choices.
 - A setting that already has the wanted value still gets a command. Naming one twice is an error.
 - Commands come in the order that the descriptor first puts something in their reports.
 - A maximum that isn't on a step is allowed in a descriptor, but can't be set.
 - A name has to be followed by its field before any other name, padding or the end. Saving and
   restoring don't affect it. A save needs no restore.
 - Names and units are case-sensitive, and units are never converted.
+- There's no fixed list of units, so a model may have one such as `e3`, `-5` or the letter `O`, and
+  then 2 is shown as `2e3`, `2-5` or `2O`.
 - In a unit, a character that shows as a gap counts as a space, and one such as `²` or `½` counts as
   a digit. So `m²` is a unit, but `⁰C`, with a raised zero for the degree sign, isn't.

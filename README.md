@@ -46,10 +46,14 @@ A value is an optional `+` or `-`, and then digits with at most one point, so `2
 A capture is the text of one connection: `descriptor` lines, whose bytes are joined, and then a
 `report` line for each report. The bytes are in hex, and `#` begins a comment.
 [examples/air-conditioner.txt](examples/air-conditioner.txt) explains each of its items.
+The byte format is the maker's.
 
 A report is its number and then a payload. A command has the same form. Fields are packed into the
 payload in the order they're declared, from the lowest bit of its first byte, and the payload is
 rounded up to whole bytes.
+
+Neither a report nor a command has a checksum or a sequence number. So a garbled report of the right
+size can't be detected: `decode` shows its wrong values, and `set` copies its wrong bits.
 
 ## Descriptors
 The high four bits of an item's first byte are its tag, and the low four are the size of the data
@@ -114,8 +118,7 @@ lies on none of its lines. That leaves out the libraries, and running out of mem
   field's name is taken or its range is empty or too wide, or if it leaves a name without a field.
 
 The proofs begin with the lines that the standard library reads, and with the NAME=VALUE arguments.
-They end with the text that's handed to it to print. No proof can show that a real appliance uses
-this format (see NOTES.md).
+They end with the text that's handed to it to print.
 
 These are only tested:
 - parsing the command line, choosing the command, opening the capture and splitting it into lines
