@@ -20,7 +20,7 @@ pub Refusal is Shown {
       :unknown_name(name) => "this model has no field named \"{name}\""
       :read_only(name) => "{name} is a status, and can't be set"
       :not_allowed(field, value) =>
-        "{field.name} can't be \"{value}\": this model takes {field.format.show_range()}"
+        "{field.name} can't be \"{value}\": this model takes {field.format.show_allowed()}"
       :no_report(report) => "there's no current report {report} to take the other bits from"
     }
   }
@@ -109,7 +109,7 @@ fn is_affected(layout: Layout, wanted: Wanted) -> Bool {
 // Whether a field can be changed to the value in this text.
 spec fn accepts(field: Field, text: Str) -> Bool {
   field.role is :setting and any value: Value {
-    field.format.spells(text, value) and field.format.allows(value)
+    field.format.denotes(text, value) and field.format.allows(value)
   }
 }
 
@@ -122,7 +122,10 @@ spec fn accepts_all(layout: Layout, wanted: Wanted) -> Bool {
 // Whether the payload gives each of these fields the value that's wanted for it, if there's one.
 spec fn has_wanted_values(fields: [Field], wanted: Wanted, payload: [u8]) -> Bool {
   every field in fields {
-    if wanted.get(field.name) is some(text) { field.format.spells(text, field.value_in(payload)) }
+    if wanted.get(field.name) is some(text) {
+      field.format.denotes(text, field.value_in(payload))
+        and field.format.allows(field.value_in(payload))
+    }
   }
 }
 
@@ -158,7 +161,7 @@ fn changed_payload(layout: Layout, wanted: Wanted, latest: [u8]) -> List<u8> {
 fn accepted_value(field: Field, text: Str) -> Int {
   claim succeeds == accepts(field, text)
   claim if succeeds {
-    field.format.spells(text, result) and field.format.allows(result)
+    field.format.denotes(text, result) and field.format.allows(result)
   }
 
   if field.role is :status { fail Refusal.read_only(field.name) }

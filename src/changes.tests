@@ -1,4 +1,5 @@
 import ./formats { Format }
+import ./helpers { choices_of }
 
 // Bit 0 is power, bits 1 to 3 are padding, bits 4 to 11 are target, and bits 12 to 15 are fault.
 fn change(pairs: [(Text, Text)], latest: [u8]) -> List<u8> {
@@ -29,4 +30,13 @@ test "a status, or a value that the model doesn't take, is refused" {
     [("target", each("-30", "30", "1", "0.5", "256", "warm", ""))],
     [0, 0],
   ) fails :not_allowed(_, _)
+}
+
+test "a field with choices takes just those, by label or by number" {
+  choices = choices_of([("auto", 0), ("heat", 4)])
+  format = Format { width: 3, minimum: 0, maximum: 5, choices }
+  mode = Field { name: "mode", role: :setting, offset: 0, format }
+  expect accepted_value(mode, each("heat", "4", "+04.0")) == 4
+  expect accepted_value(mode, each("2", "6", "cool", "Heat", "")) fails :not_allowed(_, _)
+  expect accepted_value(Field { ..mode, role: :status }, "heat") fails :read_only("mode")
 }

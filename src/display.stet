@@ -16,7 +16,7 @@ pub fn layout_lines(report: u8, layout: Layout) -> List<Text> {
 fn field_row(field: Field) -> List<Text> {
   last = field.end() - 1
   place = if last == field.offset { "bit {last}" } else { "bits {field.offset}-{last}" }
-  [place, field.name, field.role.name, field.format.show_range()]
+  [place, field.name, field.role.name, field.format.show_allowed()]
 }
 
 // A value that breaks the model's own limits is shown as it was sent, with a remark.
@@ -30,8 +30,12 @@ pub fn status_line(report: u8, layout: Layout, payload: [u8]) -> Text {
     invariant line == status_text(report, layout.fields[..at], payload)
 
     value = field.read(payload)
-    line.add(" {field.name}={field.format.show(value)}")
-    if field.format.violation(value) is some(violation) { line.add(" ({violation.description})") }
+    if field.format.choices.label_of(value) is some(label) {
+      line.add(" {field.name}={label}")
+    } else {
+      line.add(" {field.name}={field.format.show(value)}")
+      if field.format.violation(value) is some(violation) { line.add(" ({violation.description})") }
+    }
   }
 
   line
@@ -60,8 +64,12 @@ pub spec fn status_text(report: u8, fields: [Field], payload: [u8]) -> [u8] {
 spec fn field_text(field: Field, value: Int) -> [u8] {
   format = field.format
   shown = " " + field.name + "=" + fixed_point_text(value, format.decimals) + format.unit
-  if format.allows(value) {
+  if format.choices.items().first_where(choice => choice.number == value) is some(choice) {
+    " " + field.name + "=" + choice.label
+  } else if format.allows(value) {
     shown
+  } else if format.is_on_step(value) {
+    shown + " (not a choice)"
   } else if format.minimum <= value <= format.maximum {
     shown + " (off step)"
   } else {

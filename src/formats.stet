@@ -2,6 +2,7 @@
 //
 // A value is a whole number of the format's smallest unit, so 21.5 is 215 if there's one decimal.
 import ./bits { Width }
+import ./choices { Choices }
 import ./numerals { Decimals }
 
 // Every value that the widest field can hold, whether it's signed or not.
@@ -18,11 +19,13 @@ pub data Format {
   step: Step = 1,
   decimals: Decimals = 0,
   unit: Unit = "",
-} where minimum <= maximum, fits(width, minimum, maximum)
+  choices: Choices = Choices.new(),
+} where minimum <= maximum, fits(width, minimum, maximum), choices.fit(minimum, maximum, step)
 
 pub table Violation | description: Str {
   out_of_range      | "out of range"
   off_step          | "off step"
+  not_a_choice      | "not a choice"
 }
 
 // A range that has negative values is stored in two's complement. Any other is unsigned.
@@ -40,16 +43,22 @@ pub fn fits(width: Width, minimum: Value, maximum: Value) -> Bool {
 }
 
 // Whether a value is in the range, and a whole number of steps above the minimum.
-pub spec fn Format.allows(self, value: Int) -> Bool {
+pub spec fn Format.is_on_step(self, value: Int) -> Bool {
   @minimum <= value <= @maximum and (value - @minimum) % @step == 0
+}
+
+pub spec fn Format.allows(self, value: Int) -> Bool {
+  @is_on_step(value) and (@choices.items().is_empty() or @choices.has_number(value))
 }
 
 pub fn Format.violation(self, value: Int) -> Violation? {
   claim (result is none) == @allows(value)
   claim (result == :out_of_range) == (value < @minimum or value > @maximum)
+  claim (result == :not_a_choice) == (@is_on_step(value) and not @allows(value))
 
   if value < @minimum or value > @maximum { return :out_of_range }
   if (value - @minimum) % @step != 0 { return :off_step }
+  if not @choices.is_empty() and @choices.label_of(value) is none { return :not_a_choice }
   none
 }
 
@@ -90,9 +99,16 @@ pub fn Format.show(self, value: Value) -> Text {
   numerals.write(value, @decimals) + @unit
 }
 
-// Reads a value, with or without its unit. Returns none if it would have to be rounded.
+// Whether the text is this value's label, or a numeral for it.
+pub spec fn Format.denotes(self, text: [u8], value: Int) -> Bool {
+  @choices.means(text, value) or @spells(text, value)
+}
+
+// Reads a label, or a number with or without its unit. Returns none if it would have to be rounded.
 pub fn Format.parse(self, text: Str) -> Value? {
-  claim every value: Value { (result == value) == @spells(text, value) }
+  claim every value: Value { (result == value) == @denotes(text, value) }
+
+  if @choices.number_of(text) is some(number) { return number }
 
   // The whole text comes first, since a unit such as "-5" is also a numeral.
   count = numerals.read(text, @decimals) else numerals.read(text.trim_suffix(@unit), @decimals)
@@ -100,7 +116,18 @@ pub fn Format.parse(self, text: Str) -> Value? {
 }
 
 // Describes the values that are allowed, as in "16.0°C to 30.0°C in steps of 0.5°C".
-pub fn Format.show_range(self) -> Text {
+pub fn Format.show_allowed(self) -> Text {
+  if not @choices.is_empty() { return "one of " + @show_choices().join(", ") }
   range = "{@show(@minimum)} to {@show(@maximum)}"
   if @step == 1 and @decimals == 0 { range } else { "{range} in steps of {@show(@step)}" }
+}
+
+// Writes each choice, as in "high=1.5h".
+fn Format.show_choices(self) -> List<Text> {
+  claim result.size == @choices.items().size
+  claim every at, choice in @choices.lowest_first() {
+    result[at] == choice.label + "=" + fixed_point_text(choice.number, @decimals) + @unit
+  }
+
+  @choices.lowest_first().map(choice => "{choice.label}={@show(choice.number)}")
 }

@@ -1,3 +1,5 @@
+import ./helpers { choices_of }
+
 const celsius = Format { width: 9, minimum: 160, maximum: 300, step: 5, decimals: 1, unit: "°C" }
 
 test "steps count from the minimum, and needn't land on the maximum" {
@@ -40,11 +42,32 @@ test "a unit is never taken for part of the number" {
 
 test "values and ranges are shown in the format's unit" {
   expect celsius.show(-5) == "-0.5°C"
-  expect celsius.show_range() == "16.0°C to 30.0°C in steps of 0.5°C"
-  expect Format { width: 1, minimum: 0, maximum: 1 }.show_range() == "0 to 1"
+  expect celsius.show_allowed() == "16.0°C to 30.0°C in steps of 0.5°C"
+  expect Format { width: 1, minimum: 0, maximum: 1 }.show_allowed() == "0 to 1"
 }
 
 test "a value that was shown can be typed back in" (value: Value, decimals: Decimals) {
   format = Format { ..celsius, decimals, unit: each("", "°C", "e3") }
   expect format.parse(format.show(value)) == value
+}
+
+fn presets() -> Format {
+  Format { ..celsius, choices: choices_of([("warm", 245), ("eco", 180)]) }
+}
+
+test "choices are shown in place of the range, lowest first" {
+  expect presets().show_allowed() == "one of eco=18.0°C, warm=24.5°C"
+}
+
+test "a label is read exactly as it's spelled, with no unit" {
+  expect presets().parse(each("warm", "24.5", "+24.50°C")) == 245
+  expect presets().parse(each("Warm", "warm°C", "war", "warm ", "+warm", "")) is none
+  expect celsius.parse("warm") is none
+}
+
+test "a value is only called not a choice if it's in range and on a step" {
+  expect presets().violation(each(180, 245)) is none
+  expect presets().violation(301) == :out_of_range
+  expect presets().violation(181) == :off_step
+  expect presets().violation(185) == :not_a_choice
 }
