@@ -54,6 +54,11 @@ pub spec fn Choices.means(self, label: [u8], number: Int) -> Bool {
   any choice in @items() { choice.label == label and choice.number == number }
 }
 
+// Whether the choice repeats neither a number nor a label.
+pub spec fn Choices.is_new(self, choice: Choice) -> Bool {
+  not @has_number(choice.number) and not @has_label(choice.label)
+}
+
 pub fn Choices.new() -> Choices {
   claim result.items().is_empty()
 
@@ -67,7 +72,7 @@ pub fn Choices.is_empty(self) -> Bool {
 }
 
 pub fn Choices.with_choice(self, choice: Choice) -> Choices {
-  proved require not @has_number(choice.number), not @has_label(choice.label)
+  proved require @is_new(choice)
 
   claim is_permutation(result.items(), @items() + [choice])
 

@@ -1,6 +1,7 @@
 // Works out the layout of each report from a descriptor's items.
 import cursor
 import ./bits { Width }
+import ./choices { Choices }
 import ./formats { Format, Step, Unit, Value }
 import ./items { BadItem, Item, Shared }
 import ./layouts { Field, Layout, Role }
@@ -43,6 +44,9 @@ table BadDeclaration | message: Str {
   unused_name        | "the name before this item has no field"
   repeated_name      | "another field has the same name"
   nothing_saved      | "there are no saved settings to restore"
+  repeated_number    | "another choice has the same number"
+  repeated_label     | "another choice has the same label"
+  unfit_choice       | "one of the field's choices is out of range or off step"
 }
 
 // The settings that declarations share.
@@ -54,6 +58,7 @@ data Settings {
   step: Step = 1,
   decimals: Decimals = 0,
   unit: Unit = "",
+  choices: Choices = Choices.new(),
 }
 
 // The name is kept outside the settings, so that a restore can't bring a used one back.
@@ -147,6 +152,10 @@ fn Builder.apply(edit self, item: Item) {
   }
 
   match item {
+    :set(:choice(choice)) if @settings.choices.label_of(choice.number) is not none =>
+      fail BadDeclaration.repeated_number
+    :set(:choice(choice)) if @settings.choices.number_of(choice.label) is not none =>
+      fail BadDeclaration.repeated_label
     :set(change) => @settings = @settings.after(change)
     :save => @saved.push(@settings)
     :restore => @settings = @saved.pop() else fail BadDeclaration.nothing_saved
@@ -185,12 +194,15 @@ spec fn Builder.is_new(self) -> Bool {
       step: 1,
       decimals: 0,
       unit: "",
+      choices: list,
     }
+    and list.items().is_empty()
 }
 
 // Whether this item may come next in a descriptor.
 spec fn Builder.accepts(self, item: Item) -> Bool {
   match item {
+    :set(:choice(choice)) => @settings.choices.is_new(choice)
     :set(_) | :save => true
     :restore => @saved.size > 0
     :name(_) | :end => @name is none
@@ -202,6 +214,7 @@ spec fn Builder.accepts(self, item: Item) -> Bool {
       and @settings.maximum is some(maximum)
       and @settings.minimum <= maximum
       and formats.fits(width, @settings.minimum, maximum)
+      and @settings.choices.fit(@settings.minimum, maximum, @settings.step)
   }
 }
 
@@ -248,6 +261,8 @@ spec fn bits_in(model: Model, report: u8) -> Int {
 }
 
 fn Settings.after(self, change: Shared) -> Settings {
+  proved require if change is :choice(choice) { @choices.is_new(choice) }
+
   // An item changes its own setting, and no other.
   claim result.report == if change is :report(report) { some(report) } else { @report }
   claim result.width == if change is :width(width) { some(width) } else { @width }
@@ -256,6 +271,11 @@ fn Settings.after(self, change: Shared) -> Settings {
   claim result.step == if change is :step(step) { step } else { @step }
   claim result.decimals == if change is :decimals(decimals) { decimals } else { @decimals }
   claim result.unit == if change is :unit(unit) { unit } else { @unit }
+  claim match change {
+    :choice(choice) => is_permutation(result.choices.items(), @choices.items() + [choice])
+    :no_choices => result.choices.items().is_empty()
+    else => result.choices == @choices
+  }
 
   match change {
     :report(report) => Settings { ..self, report }
@@ -265,6 +285,8 @@ fn Settings.after(self, change: Shared) -> Settings {
     :step(step) => Settings { ..self, step }
     :decimals(decimals) => Settings { ..self, decimals }
     :unit(unit) => Settings { ..self, unit }
+    :choice(choice) => Settings { ..self, choices: @choices.with_choice(choice) }
+    :no_choices => Settings { ..self, choices: Choices.new() }
   }
 }
 
@@ -274,7 +296,16 @@ fn Settings.format(self) -> Format {
   maximum = @maximum else fail BadDeclaration.no_maximum
   if @minimum > maximum { fail BadDeclaration.empty_range }
   if not formats.fits(width, @minimum, maximum) { fail BadDeclaration.too_narrow }
-  Format { width, minimum: @minimum, maximum, step: @step, decimals: @decimals, unit: @unit }
+  if not @choices.fit(@minimum, maximum, @step) { fail BadDeclaration.unfit_choice }
+  Format {
+    width,
+    minimum: @minimum,
+    maximum,
+    step: @step,
+    decimals: @decimals,
+    unit: @unit,
+    choices: @choices,
+  }
 }
 
 spec fn Settings.describe(self, format: Format) -> Bool {
@@ -284,4 +315,5 @@ spec fn Settings.describe(self, format: Format) -> Bool {
     and @step == format.step
     and @decimals == format.decimals
     and @unit == format.unit
+    and @choices == format.choices
 }

@@ -84,3 +84,43 @@ test "a descriptor that's cut short anywhere, or runs on, is refused" {
 
   expect fault("e0 e0") == "descriptor byte 1: there's more after the end item"
 }
+
+const off: Str = "f4 00 6f 66 66"
+const on: Str = "f4 01 01 6f 6e"
+
+// What each field of report 1 allows, given the items that follow `start`.
+fn allowed(hex: Str) -> List<Text> {
+  fields("{start} {hex} e0").map(field => field.format.show_allowed())
+}
+
+test "a field keeps the choices that it was declared with" {
+  expect allowed("a1 61 c0  a1 62 {on} d0  {off} a1 63 c0  f0 a1 64 d0")
+    == ["0 to 9", "one of on=1", "one of off=0, on=1", "0 to 9"]
+}
+
+test "choices last across reports, and are saved and restored" {
+  expect allowed("11 02 {on} a1 61 c0  11 01 a1 62 c0") == ["one of on=1"]
+  expect allowed("80 {on} 80 {off} 80 f0  90 a1 61 c0  90 a1 62 c0  90 a1 63 c0")
+    == ["one of off=0, on=1", "one of on=1", "0 to 9"]
+}
+
+test "a label may be a field's name, and mean another number in another field" {
+  expect allowed("{on} a2 6f 6e c0  f0 f4 01 02 6f 6e  a1 61 c0") == ["one of on=1", "one of on=2"]
+}
+
+test "a choice can't repeat a number or a label of the current list" {
+  expect fault("{on} f5 02 01 00 75 70 e0")
+    == "descriptor byte 5: another choice has the same number"
+  expect fault("{on} f4 01 02 6f 6e e0") == "descriptor byte 5: another choice has the same label"
+  expect fault("{on} 80 f0 90 {on} e0") == "descriptor byte 8: another choice has the same number"
+  expect fault(each("{on} f0 {on} e0", "80 {on} 90 {on} e0", "{on} f4 01 02 4f 6e e0"))
+    == "accepted"
+}
+
+test "choices have to fit each field that takes them, and nothing else" {
+  unfit = "one of the field's choices is out of range or off step"
+  change = each("31 01", "41 00", "51 02")
+  expect fault("{start} {off} {on} a1 61 d0 {change} a1 62 {each("c0", "d0")} e0")
+    == "descriptor byte 23: {unfit}"
+  expect fault("{start} {off} {on} a1 61 d0 {change} b1 01 e0") == "accepted"
+}

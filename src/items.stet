@@ -2,6 +2,7 @@
 import cursor { Cursor }
 import unicode
 import ./bits { Width }
+import ./choices { Choice }
 import ./formats { Step, Unit, Value }
 import ./layouts { Role }
 import ./numerals { Decimals }
@@ -21,6 +22,8 @@ pub type Shared =
   | step(Step)
   | decimals(Decimals)
   | unit(Unit)
+  | choice(Choice)
+  | no_choices
 
 pub type Item = set(Shared) | save | restore | name(Text) | padding(u16) | field(Role) | end
 
@@ -37,6 +40,9 @@ pub table BadItem | message: Str {
   bad_padding     | "padding is from 0 to 65535 bits"
   bad_name        | "a name is an ASCII letter and then letters, digits, _ or -"
   bad_unit        | "a unit is printable UTF-8 with no spaces, and can't look like more of a number"
+  short_choice    | "a choice is the size of its number, that number and then a label"
+  bad_choice      | "a choice's number is from -2147483648 to 4294967295"
+  bad_label       | "a label is an ASCII letter and then letters, digits, _ or -"
 }
 
 // Reads the next item.
@@ -64,6 +70,7 @@ pub fn read(edit input: Cursor) -> Item {
     0xc => without_data(:field(:status), data)
     0xd => without_data(:field(:setting), data)
     0xe => without_data(:end, data)
+    0xf => :set(if data.is_empty() { :no_choices } else { :choice(choice(data)) })
     else => fail BadItem.unknown_tag
   }
 }
@@ -85,6 +92,12 @@ spec fn encodes(tag: Int, data: [u8], item: Item) -> Bool {
     :field(:status) => tag == 0xc and data.is_empty()
     :field(:setting) => tag == 0xd and data.is_empty()
     :end => tag == 0xe and data.is_empty()
+    :set(:no_choices) => tag == 0xf and data.is_empty()
+    :set(:choice(Choice { number, label })) => tag == 0xf
+      and data.size > 0
+      and data.size > 1 + data[0]
+      and number == twos_complement(data[1..1 + data[0]])
+      and label == data[1 + data[0]..]
   }
 }
 
@@ -141,6 +154,16 @@ fn signed(data: [u8]) -> Int {
 
   number = unsigned(data)
   if data.last() is some(top) and top >= 0x80 { number - (1 << (8 * data.size)) } else { number }
+}
+
+fn choice(data: [u8]) -> Choice {
+  require data.size > 0
+
+  label_start = 1 + Int(data[0])
+  if label_start >= data.size { fail BadItem.short_choice }
+  number = Value.of(signed(data[1..label_start])) else fail BadItem.bad_choice
+  label = name(data[label_start..]) else fail BadItem.bad_label
+  Choice { number, label }
 }
 
 // A name has to be usable as NAME=VALUE on a command line, without looking like an option.

@@ -56,8 +56,36 @@ test "a number outside its item's range is refused" {
 
 test "a malformed item is refused" {
   expect item(each("", "21", "42 01", "af", "af 02 61")) fails :truncated
-  expect item(each("00", "f0")) fails :unknown_tag
+  expect item("00") fails :unknown_tag
   expect item(each("81 00", "91 00", "c1 00", "d1 00", "e1 00")) fails :unexpected_data
+}
+
+test "a choice is a number's size, the number and a label" {
+  (hex, number) = each(
+    ("f3 00", 0),
+    ("f4 01 01", 1),
+    ("f4 01 ff", -1),
+    ("f5 02 ff 00", 255),
+    ("f7 04 00 00 00 80", -0x8000_0000),
+    ("f8 05 ff ff ff ff 00", 0xffff_ffff),
+  )
+  expect item("{hex} 6f 6e") == :set(:choice(Choice { number, label: "on" }))
+}
+
+test "a choice's data may be empty, or as long as any item's" {
+  expect item(each("f0", "ff 00")) == :set(:no_choices)
+  expect item("ff ff 00 " + "41".repeat(254))
+    == :set(:choice(Choice { number: 0, label: "A".repeat(254) }))
+}
+
+test "a malformed choice is refused" {
+  expect item(each("f1 00", "f2 01 61", "f2 02 61", "f3 ff 01 61")) fails :short_choice
+  expect item("f8 06 00 00 00 00 00 00 61") fails :long_number
+  expect item(each("f7 05 ff ff ff 7f ff 61", "f7 05 00 00 00 00 01 61")) fails :bad_choice
+  expect item(
+    each("f2 00 31", "f2 00 2d", "f3 00 61 3d", "f3 00 61 20", "f3 00 c3 a9")
+  ) fails :bad_label
+  expect item("f4 01 01 6f") fails :truncated
 }
 
 test "a name or a unit can't disguise the output" {
