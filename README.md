@@ -58,7 +58,7 @@ size can't be detected: `decode` shows its wrong values, and `set` copies its wr
 ## Descriptors
 The high four bits of an item's first byte are its tag, and the low four are the size of the data
 that follows. A size of 15 means that the next byte has the real size. A number is little-endian, in
-up to five bytes. Only a minimum or a maximum is signed, so a maximum of 255 is `42 ff 00`.
+up to five bytes. Only a minimum, a maximum or a choice is signed, so a maximum of 255 is `42 ff 00`.
 
 | Tag | Item | Data | At first |
 |-|-|-|-|
@@ -69,16 +69,49 @@ up to five bytes. Only a minimum or a maximum is signed, so a maximum of 255 is 
 | 5 | step | 1 or more, counted from the minimum | 1 |
 | 6 | decimals | 0 to 9. With 1, a value, bound or step of 215 means 21.5 | 0 |
 | 7 | unit | printable UTF-8 with no spaces, not beginning with a digit in any script, a decimal point or comma, or a character with no width | empty |
-| 8 | save | none. Puts the settings above on a stack | |
+| 8 | save | none. Puts the shared settings on a stack | |
 | 9 | restore | none. Takes the latest saved settings off it | |
 | a | name | for the next field only: an ASCII letter, then letters, digits, `_` or `-` | |
 | b | padding | how many bits of the report to skip, up to 65,535 | |
 | c | status | none. Declares a field that can only be read | |
 | d | setting | none. Declares a field that can be changed too | |
 | e | end | none. It has to be the last item | |
+| f | choice | one byte for the size of a number (0 to 5), that number, and a label that's spelled like a name. Adds it to the list of choices. With no data, it empties the list | empty |
 
-Items 1 to 7 are the shared settings. Each field needs a name that no other has, and a range that
-fits its width. It's stored in two's complement if its minimum is negative, and is otherwise unsigned.
+Items 1 to 7 and the list of choices are the shared settings. Each field needs a name that no other
+has, and a range that fits its width. It's stored in two's complement if its minimum is negative, and
+is otherwise unsigned.
+
+## Choices
+A choice names a value, so `f4 01 01 6f 6e` says that 1 is `on`. A field takes the list of choices as
+it stands when the field is declared. If the list is empty, the field is a plain number. A descriptor
+is malformed if a choice repeats a number or a label that's in the list, or if a field is declared
+while a choice is outside its range or off its step.
+
+    $ appliance layout examples/heat-pump.txt
+    report 1: 1 byte
+      bit 0     power  setting  one of off=0, on=1
+      bits 1-3  mode   setting  one of auto=0, cool=1, heat=4
+      bits 4-6  fan    setting  0 to 5
+    report 2: 1 byte
+      bit 0     eco   setting  one of off=0, on=1
+      bits 1-2  pump  status   one of off=0, on=1, fault=3
+
+    $ appliance decode examples/heat-pump.txt
+    report 1: power=off mode=2 (not a choice) fan=1
+    report 2: eco=on pump=fault
+    report 1: power=on mode=heat fan=3
+
+    $ appliance set examples/heat-pump.txt mode=cool eco=0
+    01 b3
+    02 06
+
+    $ appliance set examples/heat-pump.txt mode=2
+    appliance: mode can't be "2": this model takes one of auto=0, cool=1, heat=4
+
+`decode` shows a value with no label as a number, with one remark: `(out of range)`, else
+`(off step)`, else `(not a choice)`. `set` takes a choice's number, or its label in the same case and
+with no unit, and refuses anything else.
 
 ## What's proved, and what's only tested
 These are proved for every input, of each run that doesn't panic. The program's own code is proved

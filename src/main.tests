@@ -3,12 +3,18 @@ import server/scenarios { CommandResult, becomes_true, run_command, start_comman
 import ./plain_model
 
 const air_conditioner: [u8] = embed "../examples/air-conditioner.txt"
+const heat_pump: [u8] = embed "../examples/heat-pump.txt"
 
 // Report 1 has one byte, with the setting a in its low half. It goes up to 9.
 const tiny: Str = "descriptor 11 01 21 04 41 09 a1 61 d0 e0\n"
 
 fn with_tool(scene: fn()) {
-  scenarios.run(main, autostart: false, files: [("ac", air_conditioner.utf8_lossy())], scene)
+  scenarios.run(
+    main,
+    autostart: false,
+    files: [("ac", air_conditioner.utf8_lossy()), ("pump", heat_pump.utf8_lossy())],
+    scene,
+  )
 }
 
 fn printed(lines: [Str]) -> CommandResult { CommandResult { stdout: lines.join("\n") + "\n" } }
@@ -222,6 +228,84 @@ test "each setting is given once, as NAME=VALUE" with scenarios {
     expect run_command("set ac power") == failed(2, `expected NAME=VALUE, but got "power"`)
     expect run_command("set ac power=0 power=1") == failed(2, "power is given twice")
     expect run_command("set ac").exit_code == 2
+  })
+}
+
+// The heat pump's descriptor, with other reports.
+fn pump_sends(reports: [Str]) -> Text {
+  heat_pump.utf8_lossy().cut_text("\nreport").0 + reports.map(hex => "\nreport {hex}").join("")
+}
+
+test "layout lists a field's choices" with scenarios {
+  with_tool(() => {
+    expect run_command("layout pump") == printed([
+      "report 1: 1 byte",
+      "  bit 0     power  setting  one of off=0, on=1",
+      "  bits 1-3  mode   setting  one of auto=0, cool=1, heat=4",
+      "  bits 4-6  fan    setting  0 to 5",
+      "report 2: 1 byte",
+      "  bit 0     eco   setting  one of off=0, on=1",
+      "  bits 1-2  pump  status   one of off=0, on=1, fault=3",
+    ])
+  })
+}
+
+test "decode shows labels, and a remark where there's none" with scenarios {
+  capture = pump_sends(["01 b9", "02 07", "01 14", "01 0f", "02 04"])
+  with_tool(() => {
+    expect run_command("decode -", input: capture) == printed([
+      "report 1: power=on mode=heat fan=3",
+      "report 2: eco=on pump=fault",
+      "report 1: power=off mode=2 (not a choice) fan=1",
+      "report 1: power=on mode=7 (out of range) fan=0",
+      "report 2: eco=off pump=2 (not a choice)",
+    ])
+  })
+}
+
+test "set takes a choice by label or number, and lists them if it refuses" with scenarios {
+  capture = pump_sends(["01 b2", "02 f4"])
+  value = each("2", "6", "Heat", "on", "")
+  with_tool(() => {
+    expect run_command("set - eco=on mode=heat power=1", input: capture)
+      == printed(["01 b9", "02 f5"])
+    expect run_command("set - eco=on mode={value}", input: capture)
+      == failed(1, "mode can't be \"{value}\": this model takes one of auto=0, cool=1, heat=4")
+  })
+}
+
+test "a command keeps another field's value that isn't a choice" with scenarios {
+  with_tool(() => {
+    expect run_command("set - power=on", input: pump_sends(["01 14"])) == printed(["01 15"])
+  })
+}
+
+test "a choice's number may have a sign, decimals and a unit" with scenarios {
+  hours = """
+    descriptor 11 01 21 08 31 ec 41 14 51 05 61 01 71 68  # -2.0h to 2.0h in steps of 0.5h
+    descriptor f6 01 0f 68 69 67 68  f5 01 f1 6c 6f 77  # high=1.5h, low=-1.5h
+    descriptor a1 61 d0 a1 62 d0 e0
+    """
+  with_tool(() => {
+    expect run_command("set - a=high b=-1.50h", input: "{hours}\nreport 01 00 00")
+      == printed(["01 0f f1"])
+    expect run_command("set - a=highh", input: "{hours}\nreport 01 00 00")
+      == failed(1, `a can't be "highh": this model takes one of low=-1.5h, high=1.5h`)
+    expect run_command("decode -", input: "{hours}\nreport 01 f1 0f\nreport 01 fb 03")
+      == printed(["report 1: a=low b=high", "report 1: a=-0.5h (not a choice) b=0.3h (off step)"])
+  })
+}
+
+test "a choice that's repeated or doesn't fit makes the descriptor malformed" with scenarios {
+  repeated = "descriptor 11 01 21 02 41 03  f4 01 01 6f 6e  f5 02 01 00 75 70  a1 61 d0 e0"
+  off_step = "descriptor 11 01 21 03 41 04 f4 00 6f 66 66 f4 01 01 6f 6e a1 61 d0 51 02 a1 62 d0 e0"
+  with_tool(() => {
+    expect run_command("layout -", input: repeated)
+      == failed(2, "line 1: descriptor byte 11: another choice has the same number")
+    expect run_command("layout -", input: off_step) == failed(
+      2,
+      "line 1: descriptor byte 23: one of the field's choices is out of range or off step",
+    )
   })
 }
 
