@@ -374,3 +374,32 @@ test "they agree on several settings, after repeated and damaged reports" (
     }
   })
 }
+
+test "they agree on each field's choices, and on which labels it takes" (
+  first: List<(plain_model.Label, u32)>,
+  steps: List<plain_model.Step>,
+  noise: u64,
+  which: u8,
+) with scenarios {
+  var appliance = plain_model.build([plain_model.Step.choices(first), :save] + steps)
+  appliance.send_every_report(noise)
+  capture = appliance.capture()
+  field = appliance.fields[which % appliance.fields.size]
+  with_tool(() => {
+    rows = run_command("layout -", input: capture).stdout.lines().map(row => copy row)
+    for listed in appliance.fields {
+      row = rows.first_where(row => row.contains(" {listed.name} ")) else panic("a row is missing")
+      expect row.cut_text("one of ").1 == listed.choices_text()
+    }
+
+    for label in plain_model.Label.all {
+      outcome = run_command("set - {field.name}={label.text}", input: capture)
+      if field.number_of(label) is some(value)
+          and appliance.commands([(field, value)]) is some(stdout) {
+        expect outcome == CommandResult { stdout }
+      } else {
+        expect outcome.exit_code == 1 and outcome.stdout == ""
+      }
+    }
+  })
+}

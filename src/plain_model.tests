@@ -21,15 +21,28 @@ pub table Unit | text: Str {
   negative     | "-5"
 }
 
+// The last two are also a field's name and a unit.
+pub table Label | text: Str {
+  lower         | "on"
+  upper         | "On"
+  longer        | "on-2"
+  other         | "very_low"
+  name          | "f0"
+  unit          | "e3"
+}
+
 pub type Role = setting | status
 
 // A range's bounds are given as distances from the ends of what its width can hold, so it fits.
+// A choice's number is given in steps above the minimum.
 pub type Step =
   | report(Report)
   | range(Width, is_signed: Bool, above_lowest: u8, below_highest: u8)
   | step(Small)
   | decimals(Decimals)
   | unit(Unit)
+  | choices(List<(Label, u32)>)
+  | no_choices
   | save
   | restore
   | padding(Small)
@@ -39,7 +52,7 @@ pub type Step =
 pub type Message = good(Report, noise: u64) | repeat | damaged(Report, Damage)
 pub type Damage = lost_digit | not_hex | empty | unknown_number | too_short | too_long
 
-// A setting to ask for: which one, and how many steps above its minimum.
+// A setting to ask for: which one, and which of its choices or how many steps above its minimum.
 pub data Request { setting: u8, steps: u32, spelling: u8 }
 
 data Settings {
@@ -50,6 +63,11 @@ data Settings {
   step: Int = 1,
   decimals: Int = 0,
   unit: Text = "",
+  choices: Map<Int, Text> = Map(),
+}
+
+fn Settings.value_at(self, steps: Int) -> Int {
+  @minimum + @step * (steps % ((@maximum - @minimum) / @step + 1))
 }
 
 pub data Field { name: Text, role: Role, offset: Int, settings: Settings }
@@ -105,6 +123,17 @@ fn Appliance.take_step(edit self, step: Step) {
       @stack[top].unit = unit.text
       @descriptor += " 7{unit.text.size} {codec.hex(unit.text)}"
     }
+    :choices(choices) => for (label, steps) in choices {
+      number = now.value_at(steps)
+      edit list = @stack[top].choices
+      if list.has(number) or list.values().has(label.text) { continue }
+      list[number] = label.text
+      @descriptor += " f{(6 + label.text.size).hex(1)} 05 {number_hex(number)} {codec.hex(label.text)}"
+    }
+    :no_choices => {
+      @stack[top].choices.clear()
+      @descriptor += " f0"
+    }
     :save => {
       @stack.push(now)
       @descriptor += " 80"
@@ -117,6 +146,10 @@ fn Appliance.take_step(edit self, step: Step) {
       @bit_counts.get_or_insert(now.report, 0) += count
       @add_item(0xb, count)
     }
+    :field(_) if now.choices.keys().any(number => now.remark(number) != "") => {
+      @take_step(:no_choices)  // They no longer fit the range or the step.
+      @take_step(step)
+    }
     :field(role) => {
       name = "f{@fields.size}"
       edit bit_count = @bit_counts.get_or_insert(now.report, 0)
@@ -128,8 +161,10 @@ fn Appliance.take_step(edit self, step: Step) {
 }
 
 fn Appliance.add_item(edit self, tag: Int, number: Int) {
-  @descriptor += " {tag.hex(1)}5 {codec.hex(u64.wrap(number).le_bytes()[..5])}"
+  @descriptor += " {tag.hex(1)}5 {number_hex(number)}"
 }
+
+fn number_hex(number: Int) -> Text { codec.hex(u64.wrap(number).le_bytes()[..5]) }
 
 pub fn Appliance.send(edit self, message: Message) {
   match message {
@@ -192,7 +227,8 @@ pub fn Appliance.status(self) -> Text {
         value += bits[field.offset + i] * Int(2).pow(i) * (if is_sign { -1 } else { 1 })
       }
 
-      text += " {field.name}={field.numeral(value)}{field.settings.unit}{field.remark(value)}"
+      number = "{field.numeral(value)}{field.settings.unit}{field.settings.remark(value)}"
+      text += " {field.name}={field.settings.choices.get(value) else number}"
     }
 
     text += "\n"
@@ -210,7 +246,7 @@ pub fn Appliance.commands(self, wanted: [(Field, Int)]) -> Text? {
     last = try @sent.last_where(sent => sent.report == report or sent.bits is none)
     var bits = copy try last.bits
     for (field, value) in changes {
-      if field.role is :status or field.remark(value) != "" { return none }
+      if field.role is :status or field.settings.remark(value) != "" { return none }
       for i in 0..field.settings.width {
         bits[field.offset + i] = value.floor_div(Int(2).pow(i)).floor_mod(2)
       }
@@ -228,8 +264,13 @@ pub fn Appliance.choose(self, requests: [Request]) -> (List<(Field, Int)>, Text)
   var wanted = List<(Field, Int)>(), arguments = ""
   for request in requests.first_items(left.size) {
     field = left.remove(request.setting % left.size)
-    Settings { minimum, maximum, step, .. } = field.settings
-    value = minimum + step * (request.steps % ((maximum - minimum) / step + 1))
+    numbers = field.settings.choices.keys()
+    value = if numbers.is_empty() {
+      field.settings.value_at(request.steps)
+    } else {
+      numbers[request.steps % numbers.size]
+    }
+
     spellings = field.spellings(value)
     arguments += " {field.name}={spellings[request.spelling % spellings.size]}"
     wanted.push((field, value))
@@ -238,10 +279,26 @@ pub fn Appliance.choose(self, requests: [Request]) -> (List<(Field, Int)>, Text)
   (wanted, arguments)
 }
 
-// Values at and around each end of the range.
+// Values at and around each end of the range, and each choice.
 pub fn Field.edge_values(self) -> List<Int> {
   Settings { minimum, maximum, step, .. } = @settings
   [minimum - step, minimum, minimum + 1, minimum + step, maximum, maximum + 1]
+    + @settings.choices.keys()
+}
+
+// How layout should list the field's choices, or none if it has none.
+pub fn Field.choices_text(self) -> Text? {
+  Settings { choices, unit, .. } = @settings
+  if choices.is_empty() { return none }
+  choices.keys().sorted().map(number => "{choices[number]}={@numeral(number)}{unit}").join(", ")
+}
+
+pub fn Field.number_of(self, label: Label) -> Int? {
+  for number, text in @settings.choices {
+    if text == label.text { return number }
+  }
+
+  none
 }
 
 // Puts the point into a value's digits.
@@ -255,7 +312,9 @@ pub fn Field.numeral(self, value: Int) -> Text {
 pub fn Field.spellings(self, value: Int) -> List<Text> {
   plain = @numeral(value)
   padded = (if value < 0 { "" } else { "+0" }) + plain + if plain.has('.') { "00" } else { ".00" }
-  [plain, plain + @settings.unit, padded + @settings.unit]
+  var texts: List<Text> = [plain, plain + @settings.unit, padded + @settings.unit]
+  if @settings.choices.get(value) is some(label) { texts.insert(0, label) }
+  texts
 }
 
 // A numeral that's a little beyond the value, by one more decimal than the field has.
@@ -263,10 +322,11 @@ pub fn Field.too_fine(self, value: Int) -> Text {
   @numeral(value) + if @settings.decimals > 0 { "1" } else { ".1" }
 }
 
-fn Field.remark(self, value: Int) -> Str {
-  Settings { minimum, maximum, step, .. } = @settings
+fn Settings.remark(self, value: Int) -> Str {
+  Settings { minimum, maximum, step, .. } = self
   if not (minimum <= value <= maximum) { return " (out of range)" }
-  if value.floor_mod(step) == minimum.floor_mod(step) { "" } else { " (off step)" }
+  if value.floor_mod(step) != minimum.floor_mod(step) { return " (off step)" }
+  if @choices.is_empty() or @choices.has(value) { "" } else { " (not a choice)" }
 }
 
 fn hex(report: Report, bits: [Int]) -> Text {
