@@ -1,5 +1,6 @@
 // Turns the settings that an engineer asks for into commands.
 import ./bits
+import ./choices { Choice }
 import ./descriptor { Model, has_field }
 import ./formats { Value }
 import ./layouts { Field, Layout }
@@ -110,6 +111,17 @@ fn is_affected(layout: Layout, wanted: Wanted) -> Bool {
 spec fn accepts(field: Field, text: Str) -> Bool {
   field.role is :setting and any value: Value {
     field.format.denotes(text, value) and field.format.allows(value)
+  }
+}
+
+// Each of a setting's choices is accepted, by its label or by any numeral for its number.
+pub proof fn every_choice_is_accepted(field: Field, choice: Choice, text: Str) {
+  require field.role is :setting, field.format.choices.items().has(choice)
+  require text == choice.label or field.format.spells(text, choice.number)
+
+  claim accepts(field, text)
+  claim every value: Value {
+    field.format.denotes(text, value) == (value == choice.number)
   }
 }
 

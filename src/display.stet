@@ -77,6 +77,13 @@ spec fn field_text(field: Field, value: Int) -> [u8] {
   }
 }
 
+// A value that `set` takes a label for is decoded as that label, with no unit and no remark.
+pub proof fn label_reads_back(field: Field, label: Str, value: Int) {
+  require field.format.choices.has_label(label), field.format.denotes(label, value)
+
+  claim field_text(field, value) == " " + field.name + "=" + label
+}
+
 // The report's number and then the payload, in hex.
 pub fn command_line(report: u8, payload: [u8]) -> Text {
   claim result == command_text(report, payload)
