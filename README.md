@@ -31,7 +31,7 @@ Build it with `stet build`, which writes tmp/main. The examples call that file `
 Give `-` as the capture to read standard input. `decode` prints each report as it arrives. `set`
 prints one command for each report that has a named setting.
 
-A value is an optional `+` or `-`, and then digits with at most one point, so `21`, `+21`, `21.` and
+A number is an optional `+` or `-`, and then digits with at most one point, so `21`, `+21`, `21.` and
 `021.00` are all the same. It has no exponent. Its unit may be left out, but any other unit is refused.
 
 | Exit code | Meaning |
@@ -116,12 +116,20 @@ with no unit, and refuses anything else.
 ## What's proved, and what's only tested
 These are proved for every input, of each run that doesn't panic. The program's own code is proved
 to panic only if a report has over 2^56 bits, the count of lines overflows, or a fault in a descriptor
-lies on none of its lines. That leaves out the libraries, and running out of memory.
+lies on none of its lines. That leaves out the libraries, and running out of memory or stack.
 
 **Values**
-- A value that you type is read as exactly the decimal number that it spells, and is never rounded.
-  A value that's shown spells exactly its number.
+- A number that you type is read as exactly the decimal number that it spells, and is never rounded.
+  A number that's shown spells exactly its value.
 - A field's value is the number that its bits spell, signed or not.
+
+**Choices**
+- A field with choices is never set to another value. Each of a setting's choices is accepted, by its
+  label or by any way of typing its number.
+- Within a field, a label means just the number that its item gave it, to both `set` and `decode`.
+  What's set by a label decodes as that label.
+- The list that's made for `layout` and for refusals has each label with its own number, lowest
+  first. Joining and printing it are only tested.
 
 **`set`**
 - A command differs from the latest report only inside the fields that were named, and each of those
@@ -130,12 +138,13 @@ lies on none of its lines. That leaves out the libraries, and running out of mem
   damaged report follows it, there's none. If a line is of no known kind, or a comment goes on past
   a line break such as a lone CR, there's no command.
 - Once the capture has been read, settings are refused exactly when a name is unknown or is a status,
-  a value can't be read or is out of range or off step, or there's no latest report to build on.
+  a value can't be read or is out of range, off step or not a choice, or there's no latest report to
+  build on.
 - Standard output is exactly those commands, in hex and in the descriptor's order. After a refusal,
   it's empty.
 
 **`decode`**
-- Each line has the values in the report that was just read, with the right remarks.
+- Each line has the values in the report that was just read, with the right labels and remarks.
 - Unless it stops at a malformed capture or a failed read, every good report gets one line, in order.
 
 **Descriptors**
@@ -143,22 +152,25 @@ lies on none of its lines. That leaves out the libraries, and running out of mem
   The settings begin with the table's first values, and nothing changes between items. The model is
   the one that the end item leaves, and nothing follows that item.
 - A shared setting lasts until its own item or a restore changes it, and a restore brings back what
-  was saved.
+  was saved. A choice adds just itself to the list, and `f0` empties it.
 - A field has the current settings and the waiting name, which it uses up. It goes at the end of the
-  current report, as padding does. No item changes an earlier field or another report.
+  current report, as padding does. No item changes an earlier field, its choices or another report.
 - No two fields share a name or a bit, and every field lies inside its report.
-- A well-formed item is refused only if it lacks a name, a setting or a save that it needs, if its
-  field's name is taken or its range is empty or too wide, or if it leaves a name without a field.
+- A well-formed item is refused exactly when it lacks a name, a setting or a save that it needs, it
+  leaves a name without a field, it repeats a number or a label in the list of choices, or its field
+  has a name that's taken, a range that's empty or too wide, or a choice out of range or off step.
 
 The proofs begin with the lines that the standard library reads, and with the NAME=VALUE arguments.
 They end with the text that's handed to it to print.
 
 These are only tested:
 - parsing the command line, choosing the command, opening the capture and splitting it into lines
-- that a valid capture or item is never refused as malformed, and which names and units are valid
+- that a valid capture or item is never refused as malformed, and which names, labels and units
+  are valid
 - that the list of line breaks that a comment may not have is complete
 - what `layout` prints, the messages and most exit codes
 
-The tests compare `decode` and `set` with a plain model that shares no code with them. It generates
-descriptors with decimals, units and status fields, reports that are repeated or damaged, and several
-settings at once. They also run 100,000 fields and a million reports through the built program.
+The tests compare `decode`, `set` and the choices in `layout` with a plain model that shares no code
+with them. It generates descriptors with decimals, units, choices and status fields, reports that are
+repeated or damaged, and several settings at once. They also run 100,000 fields, 100,000 choices and a
+million reports through the built program.
