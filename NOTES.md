@@ -1,7 +1,13 @@
 # Notes
 
 ## Open questions
-None.
+- **What if a choice is labeled `up` or `down`, as a vane's might be?** Rules 7 and 8 say that a label
+  means its own number, so `vane=up` sets that choice and isn't a step. The other word still steps,
+  unless it's a label too. Stepping such a field both ways would need words that can't be labels.
+- **Should a plain number step from a value that the model doesn't take?** The step is added or taken
+  away, and rule 3 judges the result. So with 1 to 5, `up` turns 0 into 1, but `down` from 7 is
+  refused, and so is any step from a value that's off step. It could go to the nearest value in that
+  direction, as a field with choices does.
 
 ## Rules that must always hold
 1. Changing a setting leaves every other bit as it was in the latest report.
@@ -19,6 +25,8 @@ None.
 8. Within a field, a label means exactly the number that the descriptor gave it, in all three
    commands. What I set by a label decodes as that label.
 9. Nothing later in a descriptor changes the choices of a field that's already declared.
+10. A step moves in the direction that I asked for. It never skips a value that the model takes, and
+    never wraps round.
 
 ## Other rules
 - A report is damaged if its hex is bad, or its number or size doesn't match the descriptor. Since it
@@ -36,6 +44,8 @@ None.
 - Choices only have to fit the range and step when a field is declared, so a list that no field takes
   may have any numbers.
 - `set` refuses a status as a status, without listing its choices.
+- If a reported value is beyond the last one that the model takes, a step further out is refused as
+  "already past" its highest or lowest.
 - A setting that already has the wanted value still gets a command. Naming one twice is an error.
 - Commands come in the order that the descriptor first puts something in their reports.
 - A maximum that isn't on a step is allowed in a descriptor, but can't be set.
