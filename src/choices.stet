@@ -101,6 +101,26 @@ pub fn Choices.number_of(self, label: Str) -> Value? {
   found.number
 }
 
+// The lowest of the choices' numbers that's above `start`, which needn't be one of them.
+pub fn Choices.number_above(self, start: Int) -> Int? {
+  claim if result is some(number) { @has_number(number) and number > start }
+  claim every choice in @items() {
+    if choice.number > start { result is some(number) and number <= choice.number }
+  }
+
+  @by_number.least(choice => if choice.number > start { choice.number } else { none })
+}
+
+// The highest of the choices' numbers that's below `start`, which needn't be one of them.
+pub fn Choices.number_below(self, start: Int) -> Int? {
+  claim if result is some(number) { @has_number(number) and number < start }
+  claim every choice in @items() {
+    if choice.number < start { result is some(number) and number >= choice.number }
+  }
+
+  -(try @by_number.least(choice => if choice.number < start { -choice.number } else { none }))
+}
+
 // Whether every choice is in this range, and on its step.
 pub fn Choices.fit(self, minimum: Value, maximum: Value, step: Step) -> Bool {
   claim result == every choice in @items() {

@@ -33,3 +33,12 @@ test "a list fits a range and a step just when each of its numbers does" {
     }
   }
 }
+
+test "the nearest number is found on each side" (values: List<Value>, other: Value) {
+  numbers = values.map(value => Int(value))
+  choices = numbered(numbers)
+  for start in numbers + [Int(other)] {
+    expect choices.number_above(start) == numbers.filter(number => number > start).min()
+    expect choices.number_below(start) == numbers.filter(number => number < start).max()
+  }
+}

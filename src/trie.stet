@@ -46,6 +46,21 @@ pub fn Trie.find(self, hash: u64, is_wanted: fn(T) -> Bool) -> read T? {
   if hash % 2 == 0 { even.find(hash / 2, is_wanted) } else { odd.find(hash / 2, is_wanted) }
 }
 
+// The least of the items' scores, leaving out those that have none. It visits every item.
+pub fn Trie.least(self, score: fn(T) -> Int?) -> Int? {
+  claim result is none or any item in @items() { score(item) == result }
+  claim every item in @items() {
+    if score(item) is some(other) { result is some(least) and least <= other }
+  }
+
+  :node(item, even, odd) = self else return none
+  lesser(score(item.value), lesser(even.least(score), odd.least(score)))
+}
+
+fn lesser(a: Int?, b: Int?) -> Int? {
+  if a is some(first) and b is some(second) { min(first, second) } else { a else b }
+}
+
 pub fn Trie.list<T: Copy>(self) -> List<T> {
   claim identical(result, @items())
 
