@@ -111,7 +111,28 @@ while a choice is outside its range or off its step.
 
 `decode` shows a value with no label as a number, with one remark: `(out of range)`, else
 `(off step)`, else `(not a choice)`. `set` takes a choice's number, or its label in the same case and
-with no unit, and refuses anything else.
+with no unit, and refuses any other value.
+
+## Steps
+In place of a value, `set` takes `up` or `down`, in lower case and with nothing after it. A step starts
+from the field's value in the latest report. A plain number moves by its step, and a field with
+choices goes to the one with the next higher or lower number. The command is the same as if you had
+typed the new value, and steps may be mixed with ordinary values.
+
+    $ appliance set examples/air-conditioner.txt target=up    # from 22.0°C to 22.5°C
+    01 77 b8 5c ac
+
+    $ appliance set examples/heat-pump.txt mode=down eco=off  # from heat to cool
+    01 b3
+    02 06
+
+    $ appliance set examples/heat-pump.txt mode=up
+    appliance: mode is already at its highest
+
+If a field has a choice that's labeled `up` or `down`, that word sets the choice, and isn't a step.
+
+A plain number is never rounded. So if the report's value is off step, or more than a step out of
+range, a step is refused, and you have to type the value that you want.
 
 ## What's proved, and what's only tested
 These are proved for every input, of each run that doesn't panic. The program's own code is proved

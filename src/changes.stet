@@ -2,17 +2,20 @@
 import ./bits
 import ./choices { Choice }
 import ./descriptor { Model, has_field }
-import ./formats { Value }
+import ./formats { Format, Value }
 import ./layouts { Field, Layout }
 import ./session { Session }
+import ./stepping { Direction }
 
-// The value that's wanted for each name, as the engineer wrote it.
+// The value or the step that's wanted for each name, as the engineer wrote it.
 pub type Wanted = Map<Text, Text>
 
 pub type Refusal =
   | unknown_name(Text)
   | read_only(name: Text)
   | not_allowed(Field, value: Text)
+  | at_limit(Field, Direction, present: Value)
+  | bad_start(Field, Direction, present: Value)
   | no_report(u8)
 
 pub Refusal is Shown {
@@ -22,6 +25,13 @@ pub Refusal is Shown {
       :read_only(name) => "{name} is a status, and can't be set"
       :not_allowed(field, value) =>
         "{field.name} can't be \"{value}\": this model takes {field.format.show_allowed()}"
+      :at_limit(field, direction, present) => {
+        place = if field.format.violation(present) is none { "at" } else { "past" }
+        "{field.name} is already {place} its {direction.limit}"
+      }
+      :bad_start(field, direction, present) =>
+        "{field.name} can't step {direction.name} from {field.format.show(present)}: "
+          + "this model takes {field.format.show_allowed()}"
       :no_report(report) => "there's no current report {report} to take the other bits from"
     }
   }
@@ -34,7 +44,7 @@ pub fn commands(appliance: Session, wanted: Wanted) -> Map<u8, List<u8>> {
     == ((every name, _ in wanted { has_field(appliance.model, name) })
       and every report, layout in appliance.model {
         if is_affected(layout, wanted) {
-          accepts_all(layout, wanted) and appliance.latest.has(report)
+          appliance.latest.get(report) is some(latest) and accepts_all(layout, wanted, latest)
         }
       })
 
@@ -56,7 +66,7 @@ pub fn commands(appliance: Session, wanted: Wanted) -> Map<u8, List<u8>> {
     every report, payload in result {
       appliance.model.get(report) is some(layout)
         and appliance.latest.get(report) is some(latest)
-        and has_wanted_values(layout.fields, wanted, payload)
+        and has_wanted_values(layout.fields, wanted, latest, payload)
         and keeps_other_bits(layout, wanted, latest, payload)
     }
   }
@@ -107,35 +117,44 @@ fn is_affected(layout: Layout, wanted: Wanted) -> Bool {
   layout.fields.any(field => wanted.has(field.name))
 }
 
-// Whether a field can be changed to the value in this text.
-spec fn accepts(field: Field, text: Str) -> Bool {
+// Whether the text asks for this value, by naming it or by a step from the present one.
+spec fn asks_for(format: Format, text: Str, present: Int, value: Int) -> Bool {
+  if stepping.parse(format, text) is some(direction) {
+    stepping.is_next(format, present, direction, value)
+  } else {
+    format.denotes(text, value)
+  }
+}
+
+// Whether a field can be changed from its present value as this text asks.
+spec fn accepts(field: Field, text: Str, present: Int) -> Bool {
   field.role is :setting and any value: Value {
-    field.format.denotes(text, value) and field.format.allows(value)
+    asks_for(field.format, text, present, value) and field.format.allows(value)
   }
 }
 
 // Each of a setting's choices is accepted, by its label or by any numeral for its number.
-pub proof fn every_choice_is_accepted(field: Field, choice: Choice, text: Str) {
+pub proof fn every_choice_is_accepted(field: Field, choice: Choice, text: Str, present: Int) {
   require field.role is :setting, field.format.choices.items().has(choice)
   require text == choice.label or field.format.spells(text, choice.number)
 
-  claim accepts(field, text)
+  claim accepts(field, text, present)
   claim every value: Value {
-    field.format.denotes(text, value) == (value == choice.number)
+    asks_for(field.format, text, present, value) == (value == choice.number)
   }
 }
 
-spec fn accepts_all(layout: Layout, wanted: Wanted) -> Bool {
+spec fn accepts_all(layout: Layout, wanted: Wanted, latest: [u8]) -> Bool {
   every field in layout.fields {
-    if wanted.get(field.name) is some(text) { accepts(field, text) }
+    if wanted.get(field.name) is some(text) { accepts(field, text, field.value_in(latest)) }
   }
 }
 
 // Whether the payload gives each of these fields the value that's wanted for it, if there's one.
-spec fn has_wanted_values(fields: [Field], wanted: Wanted, payload: [u8]) -> Bool {
+spec fn has_wanted_values(fields: [Field], wanted: Wanted, latest: [u8], payload: [u8]) -> Bool {
   every field in fields {
     if wanted.get(field.name) is some(text) {
-      field.format.denotes(text, field.value_in(payload))
+      asks_for(field.format, text, field.value_in(latest), field.value_in(payload))
         and field.format.allows(field.value_in(payload))
     }
   }
@@ -154,30 +173,50 @@ spec fn keeps_other_bits(layout: Layout, wanted: Wanted, latest: [u8], payload: 
 fn changed_payload(layout: Layout, wanted: Wanted, latest: [u8]) -> List<u8> {
   require latest.size == layout.byte_count()
 
-  claim succeeds == accepts_all(layout, wanted)
-  claim if succeeds { has_wanted_values(layout.fields, wanted, result) }
+  claim succeeds == accepts_all(layout, wanted, latest)
+  claim if succeeds { has_wanted_values(layout.fields, wanted, latest, result) }
   claim if succeeds { keeps_other_bits(layout, wanted, latest, result) }
 
   var payload = copy latest
   for at, field in layout.fields {
     // Fields don't overlap, so a later write can't undo an earlier one.
-    invariant has_wanted_values(layout.fields[..at], wanted, payload)
+    invariant has_wanted_values(layout.fields[..at], wanted, latest, payload)
 
     text = wanted.get(field.name) else continue
-    field.write(edit payload, accepted_value(field, text))
+    field.write(edit payload, accepted_value(field, text, field.read(latest)))
   }
 
   payload
 }
 
-fn accepted_value(field: Field, text: Str) -> Int {
-  claim succeeds == accepts(field, text)
+fn accepted_value(field: Field, text: Str, present: Value) -> Int {
+  claim succeeds == accepts(field, text, present)
   claim if succeeds {
-    field.format.denotes(text, result) and field.format.allows(result)
+    asks_for(field.format, text, present, result) and field.format.allows(result)
   }
 
   if field.role is :status { fail Refusal.read_only(field.name) }
+  if stepping.parse(field.format, text) is some(direction) {
+    return stepped_value(field, present, direction)
+  }
+
   value = field.format.parse(text) else fail Refusal.not_allowed(field, text)
   if field.format.violation(value) is not none { fail Refusal.not_allowed(field, text) }
+  value
+}
+
+fn stepped_value(field: Field, present: Value, direction: Direction) -> Int {
+  // A step goes the way that was asked, so it never wraps round, and it skips no value.
+  claim if succeeds {
+    stepping.skips_nothing(field.format, present, direction, result)
+  }
+
+  // From a value that the model takes, it's refused only if there's nowhere to go.
+  claim (fails :at_limit(_, _, _)) == stepping.is_at_limit(field.format, present, direction)
+  claim if field.format.allows(present) { succeeds or fails :at_limit(_, _, _) }
+
+  value = stepping.next_value(field.format, present, direction)
+    else fail Refusal.at_limit(field, direction, present)
+  if field.format.violation(value) is not none { fail Refusal.bad_start(field, direction, present) }
   value
 }

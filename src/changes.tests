@@ -36,7 +36,17 @@ test "a field with choices takes just those, by label or by number" {
   choices = choices_of([("auto", 0), ("heat", 4)])
   format = Format { width: 3, minimum: 0, maximum: 5, choices }
   mode = Field { name: "mode", role: :setting, offset: 0, format }
-  expect accepted_value(mode, each("heat", "4", "+04.0")) == 4
-  expect accepted_value(mode, each("2", "6", "cool", "Heat", "")) fails :not_allowed(_, _)
-  expect accepted_value(Field { ..mode, role: :status }, "heat") fails :read_only("mode")
+  expect accepted_value(mode, each("heat", "4", "+04.0"), 0) == 4
+  expect accepted_value(mode, each("2", "6", "cool", "Heat", ""), 0) fails :not_allowed(_, _)
+  expect accepted_value(Field { ..mode, role: :status }, "heat", 0) fails :read_only("mode")
+}
+
+test "a plain number that the model doesn't take is stepped, and never rounded" {
+  format = Format { width: 8, minimum: 10, maximum: 32, step: 5 }
+  delay = Field { name: "delay", role: :setting, offset: 0, format }
+  expect accepted_value(delay, "up", 5) == 10 and accepted_value(delay, "down", 35) == 30
+  expect accepted_value(delay, "up", each(0, 9, 11, 29)) fails :bad_start(_, :up, _)
+  expect accepted_value(delay, "down", each(11, 29, 32, 40)) fails :bad_start(_, :down, _)
+  expect accepted_value(delay, "up", each(32, 255)) fails :at_limit(_, :up, _)
+  expect accepted_value(delay, "down", each(0, 9)) fails :at_limit(_, :down, _)
 }

@@ -309,6 +309,68 @@ test "a choice that's repeated or doesn't fit makes the descriptor malformed" wi
   })
 }
 
+test "a step starts from the latest report, and may be mixed with values" with scenarios {
+  with_tool(() => {
+    expect run_command("set ac target=" + each("up", "22.5")) == printed(["01 77 b8 5c ac"])
+    expect run_command("set ac timer=up fan=down swing=0")
+      == printed(["01 35 b7 5c a8", "02 69 00"])
+    expect run_command("set pump mode=down eco=down") == printed(["01 b3", "02 06"])
+  })
+}
+
+test "a step stops at the highest and lowest values that the model takes" with scenarios {
+  descriptor = """
+    descriptor 11 03 21 08 41 64 51 0f a5 64 65 6c 61 79 d0  # delay: 0 to 100 by 15
+    descriptor 21 06 31 ec 41 14 51 05 61 01 a4 74 72 69 6d d0 e0  # trim: -2.0 to 2.0 by 0.5
+    """
+  with_tool(() => {
+    expect run_command("set - trim=down delay=down", input: "{descriptor}\nreport 03 5a 80")
+      == printed(["03 4b bb"])
+    expect run_command("set - delay=up", input: "{descriptor}\nreport 03 5a 80")
+      == failed(1, "delay is already at its highest")
+    expect run_command("set - trim=down", input: "{descriptor}\nreport 03 00 2c")
+      == failed(1, "trim is already at its lowest")
+    expect run_command("set pump eco=off mode=up") == failed(1, "mode is already at its highest")
+  })
+}
+
+test "a step needs a setting that's named once, and a current report" with scenarios {
+  with_tool(() => {
+    expect run_command("set ac room=up") == failed(1, "room is a status, and can't be set")
+    expect run_command("set ac fan=up fan=" + each("up", "down", "1"))
+      == failed(2, "fan is given twice")
+    expect run_command("set - a=up", input: tiny)
+      == failed(1, "there's no current report 1 to take the other bits from")
+  })
+}
+
+test "a step may start from a value that the model doesn't take" with scenarios {
+  between = pump_sends(["01 14"])  // The mode is 2.
+  beyond = pump_sends(["01 7e"])   // The mode and the fan are both 7.
+  with_tool(() => {
+    expect run_command("set - mode=up", input: between) == printed(["01 18"])
+    expect run_command("set - mode=down", input: between) == printed(["01 12"])
+    expect run_command("set - mode=down", input: beyond) == printed(["01 78"])
+    expect run_command("set - mode=up", input: beyond)
+      == failed(1, "mode is already past its highest")
+    expect run_command("set - fan=down", input: beyond)
+      == failed(1, "fan can't step down from 7: this model takes 0 to 5")
+  })
+}
+
+test "a choice that's labeled up or down is set, wherever a step would lead" with scenarios {
+  descriptor = """
+    descriptor 11 01 21 04 41 03
+    descriptor f3 00 75 70  f5 01 01 6d 69 64  f5 01 02 6c 6f 77  a1 61 d0  # up=0, mid=1, low=2
+    descriptor f6 01 03 64 6f 77 6e  a1 62 d0 e0  # b also has down=3
+    """
+  capture = "{descriptor}\nreport 01 {each(0..=3)}2"
+  with_tool(() => {
+    expect run_command("set - a=up b=up", input: capture) == printed(["01 00"])
+    expect run_command("set - a=down b=down", input: capture) == printed(["01 31"])
+  })
+}
+
 test "decode and set agree with a plain model" (
   steps: List<plain_model.Step>,
   noise: u64,
