@@ -456,11 +456,39 @@ test "they agree on each field's choices, and on which labels it takes" (
 
     for label in plain_model.Label.all {
       outcome = run_command("set - {field.name}={label.text}", input: capture)
-      if field.number_of(label) is some(value)
+      if appliance.value_for(field, label) is some(value)
           and appliance.commands([(field, value)]) is some(stdout) {
         expect outcome == CommandResult { stdout }
       } else {
         expect outcome.exit_code == 1 and outcome.stdout == ""
+      }
+    }
+  })
+}
+
+test "they agree on a step from each choice, and from around each end of a range" (
+  steps: List<plain_model.Step>,
+  last: List<(plain_model.Label, u32)>,
+  noise: u64,
+) with scenarios {
+  // The last two fields have the same range, without choices and then with them.
+  var appliance = plain_model.build(steps + [plain_model.Step.no_choices, :choices(last)])
+  appliance.send_every_report(noise)
+  fields = copy appliance.fields.last_items(2)
+  with_tool(() => {
+    for field in fields {
+      for present in field.edge_values() {
+        appliance.send_value(field, present)
+        for word in [plain_model.Label.up, :down] {
+          outcome = run_command("set - {field.name}={word.text}", input: appliance.capture())
+          if appliance.value_for(field, word) is some(value)
+              and appliance.commands([(field, value)]) is some(stdout) {
+            expect outcome == CommandResult { stdout }
+          } else {
+            expect outcome.exit_code == 1 and outcome.stdout == ""
+            expect outcome.stderr.starts_with("appliance: {field.name} ")
+          }
+        }
       }
     }
   })

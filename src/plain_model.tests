@@ -21,7 +21,7 @@ pub table Unit | text: Str {
   negative     | "-5"
 }
 
-// The last two are also a field's name and a unit.
+// The last four are also a field's name, a unit and the words for a step.
 pub table Label | text: Str {
   lower         | "on"
   upper         | "On"
@@ -29,6 +29,8 @@ pub table Label | text: Str {
   other         | "very_low"
   name          | "f0"
   unit          | "e3"
+  up            | "up"
+  down          | "down"
 }
 
 pub type Role = setting | status
@@ -194,6 +196,19 @@ pub fn Appliance.send_every_report(edit self, noise: u64) {
   for report in @bit_counts.keys() { @send(:good(report, noise)) }
 }
 
+// Sends the field's latest report again, with the low bits of this value in the field.
+pub fn Appliance.send_value(edit self, field: Field, value: Int) {
+  report = field.settings.report
+  var bits = @latest_bits(report) else panic("there's no report to send again")
+  field.write(edit bits, value)
+  @sent.push(Sent { hex: hex(report, bits), report, bits })
+}
+
+fn Appliance.latest_bits(self, report: Report) -> List<Int>? {
+  last = try @sent.last_where(sent => sent.report == report or sent.bits is none)
+  last.bits
+}
+
 // The bits are taken from `noise`.
 fn Appliance.payload(self, report: Report, noise: u64) -> List<Int> {
   size = (@bit_counts.get(report) else 0).round_up(8)
@@ -221,12 +236,7 @@ pub fn Appliance.status(self) -> Text {
     bits = sent.bits else continue
     text += "report {sent.report.number}:"
     for field in @fields.filter(field => field.settings.report == sent.report) {
-      var value = 0
-      for i in 0..field.settings.width {
-        is_sign = field.settings.minimum < 0 and i == field.settings.width - 1
-        value += bits[field.offset + i] * Int(2).pow(i) * (if is_sign { -1 } else { 1 })
-      }
-
+      value = field.read(bits)
       number = "{field.numeral(value)}{field.settings.unit}{field.settings.remark(value)}"
       text += " {field.name}={field.settings.choices.get(value) else number}"
     }
@@ -243,19 +253,30 @@ pub fn Appliance.commands(self, wanted: [(Field, Int)]) -> Text? {
   for report in @bit_counts.keys() {
     changes = wanted.filter(((field, _)) => field.settings.report == report)
     if changes.is_empty() { continue }
-    last = try @sent.last_where(sent => sent.report == report or sent.bits is none)
-    var bits = copy try last.bits
+    var bits = try @latest_bits(report)
     for (field, value) in changes {
       if field.role is :status or field.settings.remark(value) != "" { return none }
-      for i in 0..field.settings.width {
-        bits[field.offset + i] = value.floor_div(Int(2).pow(i)).floor_mod(2)
-      }
+      field.write(edit bits, value)
     }
 
     text += hex(report, bits) + "\n"
   }
 
   text
+}
+
+// The value that a word stands for, as one of the field's labels or else as a step.
+pub fn Appliance.value_for(self, field: Field, word: Label) -> Int? {
+  if field.number_of(word) is some(number) { return number }
+  present = field.read(try @latest_bits(field.settings.report))
+  numbers = field.settings.choices.keys().sorted()
+  match word {
+    :up if numbers.is_empty() => present + field.settings.step
+    :down if numbers.is_empty() => present - field.settings.step
+    :up => numbers.first_where(number => number > present)
+    :down => numbers.last_where(number => number < present)
+    else => none
+  }
 }
 
 // Turns requests into different settings with values that they allow, and the arguments for those.
@@ -279,6 +300,22 @@ pub fn Appliance.choose(self, requests: [Request]) -> (List<(Field, Int)>, Text)
   (wanted, arguments)
 }
 
+fn Field.read(self, bits: [Int]) -> Int {
+  var value = 0
+  for i in 0..@settings.width {
+    is_sign = @settings.minimum < 0 and i == @settings.width - 1
+    value += bits[@offset + i] * Int(2).pow(i) * (if is_sign { -1 } else { 1 })
+  }
+
+  value
+}
+
+fn Field.write(self, edit bits: [Int], value: Int) {
+  for i in 0..@settings.width {
+    bits[@offset + i] = value.floor_div(Int(2).pow(i)).floor_mod(2)
+  }
+}
+
 // Values at and around each end of the range, and each choice.
 pub fn Field.edge_values(self) -> List<Int> {
   Settings { minimum, maximum, step, .. } = @settings
@@ -293,7 +330,7 @@ pub fn Field.choices_text(self) -> Text? {
   choices.keys().sorted().map(number => "{choices[number]}={@numeral(number)}{unit}").join(", ")
 }
 
-pub fn Field.number_of(self, label: Label) -> Int? {
+fn Field.number_of(self, label: Label) -> Int? {
   for number, text in @settings.choices {
     if text == label.text { return number }
   }
