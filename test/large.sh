@@ -20,6 +20,9 @@ test "$(tr ' ' '\n' < out | grep -c '=4294967295$')" = 100000
 "$PROGRAM" set wide $(seq -f 'f%g=0' 90000 99999) > out
 test "$(tr ' ' '\n' < out | uniq -c | tr -s ' \n' ' ')" = ' 1 01 360000 ff 40000 00 '
 
+"$PROGRAM" set wide $(seq -f 'f%g=down' 90000 99999) > out
+"$PROGRAM" set wide $(seq -f 'f%g=4294967294' 90000 99999) | cmp - out
+
 {
   echo 'descriptor 11 01 21 04 41 09 a1 61 d0 e0'
   yes 'report 01 f3' | head -n 999999
@@ -29,6 +32,7 @@ test "$(tr ' ' '\n' < out | uniq -c | tr -s ' \n' ' ')" = ' 1 01 360000 ff 40000
 "$PROGRAM" decode long > out
 test "$(wc -l < out)" -eq 1000000
 test "$("$PROGRAM" set long a=7)" = '01 a7'
+test "$("$PROGRAM" set long a=up)" = '01 a5'
 
 # Prints a choice for each number from $1 to $2, labeled as in c00042. If $3 is "declare", each
 # is followed by a save, and by a setting with the label's name.
@@ -72,3 +76,7 @@ grep -q ' c49999=50000 (not a choice) c50000=c50000 ' out
 
 timeout 30 "$PROGRAM" set growing $(seq -f 'c%g=c00000' 90000 99999) > out
 test "$(tr ' ' '\n' < out | grep -c c3)" = 90000
+
+# Each of these steps looks through nearly 100,000 choices.
+timeout 30 "$PROGRAM" set growing $(seq -f 'c%g=up' 99900 99999) > out
+"$PROGRAM" set growing $(seq -f 'c%g=c50001' 99900 99999) | cmp - out
