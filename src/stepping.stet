@@ -61,6 +61,8 @@ pub fn next_value(format: Format, present: Value, direction: Direction) -> Int? 
 
   Format { minimum, maximum, step, choices, .. } = format
   highest = maximum - (maximum - minimum) % step  // The maximum needn't be on a step.
+  prove if choices.is_empty() { format.allows(minimum) and format.allows(highest) }
+
   match direction {
     :up if not choices.is_empty() => choices.number_above(present)
     :down if not choices.is_empty() => choices.number_below(present)
