@@ -152,15 +152,23 @@ lies on none of its lines. That leaves out the libraries, and running out of mem
 - The list that's made for `layout` and for refusals has each label with its own number, lowest
   first. Joining and printing it are only tested.
 
+**Steps**
+- A step starts from the field's value in the latest report, and goes one step or one choice in the
+  direction that was asked. It never skips a value that the model takes, and never wraps round.
+- From a value that the model takes, a setting's step is refused exactly when it takes none further
+  in that direction.
+- Only `up` and `down` are steps, and only where the field has no such label.
+
 **`set`**
 - A command differs from the latest report only inside the fields that were named, and each of those
-  reads back as the value that was typed. Each report with a named field gets one, and no other.
+  reads back as the value that was typed or stepped to. Each report with a named field gets one, and
+  no other.
 - The latest report is the last one with that number in the capture, which is read to its end. If a
   damaged report follows it, there's none. If a line is of no known kind, or a comment goes on past
   a line break such as a lone CR, there's no command.
 - Once the capture has been read, settings are refused exactly when a name is unknown or is a status,
-  a value can't be read or is out of range, off step or not a choice, or there's no latest report to
-  build on.
+  a value can't be read or is out of range, off step or not a choice, a step leads to no value that
+  the model takes, or there's no latest report to build on.
 - Standard output is exactly those commands, in hex and in the descriptor's order. After a refusal,
   it's empty.
 
@@ -193,5 +201,5 @@ These are only tested:
 
 The tests compare `decode`, `set` and the choices in `layout` with a plain model that shares no code
 with them. It generates descriptors with decimals, units, choices and status fields, reports that are
-repeated or damaged, and several settings at once. They also run 100,000 fields, 100,000 choices and a
-million reports through the built program.
+repeated or damaged, steps, and several settings at once. They also run 100,000 fields, 100,000 choices
+and a million reports through the built program.

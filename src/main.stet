@@ -11,7 +11,7 @@ import ./display
 import ./session { Session }
 
 // Works with a capture of an appliance's connection: its descriptor, and then its status reports.
-// Give - as the capture to read standard input.
+// Give - as the capture to read standard input. A VALUE is a number, a label, up or down.
 type Command =
   | layout(capture: cli.FileOrDash)  // print where each field lies, and the values it may have
   | decode(capture: cli.FileOrDash)  // print the values in each report
