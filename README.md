@@ -135,9 +135,13 @@ A plain number is never rounded. So if the report's value is off step, or more t
 range, a step is refused, and you have to type the value that you want.
 
 ## What's proved, and what's only tested
-These are proved for every input, of each run that doesn't panic. The program's own code is proved
-to panic only if a report has over 2^56 bits, the count of lines overflows, or a fault in a descriptor
-lies on none of its lines. That leaves out the libraries, and running out of memory or stack.
+The rules below are proved for every input, unless the run crashes. The proofs cover the work from the
+capture's lines and your NAME=VALUE arguments to the text that's ready to print. They take the lines
+as they're read, so they don't protect you if the file is overwritten during a run.
+
+The program's own code is proved to crash only if a report has over 2^56 bits, the count of lines
+overflows, or it can't find the line to blame for a malformed descriptor. That leaves out the
+libraries, and running out of memory or stack.
 
 **Values**
 - A number that you type is read as exactly the decimal number that it spells, and is never rounded.
@@ -145,8 +149,9 @@ lies on none of its lines. That leaves out the libraries, and running out of mem
 - A field's value is the number that its bits spell, signed or not.
 
 **Choices**
-- A field with choices is never set to another value. Each of a setting's choices is accepted, by its
-  label or by any way of typing its number.
+- If you name a field that has choices, it's only ever set to one of them. If you don't name it, the
+  command keeps its reported value, even one that isn't a choice.
+- Each of a setting's choices is accepted, by its label or by any way of typing its number.
 - Within a field, a label means just the number that its item gave it, to both `set` and `decode`.
   What's set by a label decodes as that label.
 - The list that's made for `layout` and for refusals has each label with its own number, lowest
@@ -155,16 +160,17 @@ lies on none of its lines. That leaves out the libraries, and running out of mem
 **Steps**
 - A step starts from the field's value in the latest report, and goes one step or one choice in the
   direction that was asked. It never skips a value that the model takes, and never wraps round.
-- From a value that the model takes, a setting's step is refused exactly when it takes none further
-  in that direction.
-- Only `up` and `down` are steps, and only where the field has no such label.
+- If a setting has a value that the model takes, `up` is refused only at the highest such value, and
+  `down` only at the lowest.
+- Only `up` and `down` are steps. If the field has a choice with that label, the word sets that
+  choice instead, even if it's several choices away or in the other direction.
 
 **`set`**
 - A command differs from the latest report only inside the fields that were named, and each of those
-  reads back as the value that was typed or stepped to. Each report with a named field gets one, and
-  no other.
+  reads back as the value that was typed or stepped to. There's one command for each report that has
+  a named field, and none for any other report.
 - The latest report is the last one with that number in the capture, which is read to its end. If a
-  damaged report follows it, there's none. If a line is of no known kind, or a comment goes on past
+  damaged report follows it, it isn't used. If a line is of no known kind, or a comment goes on past
   a line break such as a lone CR, there's no command.
 - Once the capture has been read, settings are refused exactly when a name is unknown or is a status,
   a value can't be read or is out of range, off step or not a choice, a step leads to no value that
@@ -178,26 +184,24 @@ lies on none of its lines. That leaves out the libraries, and running out of mem
 
 **Descriptors**
 - An item that's accepted means what the table above says, and each is applied once, in order.
-  The settings begin with the table's first values, and nothing changes between items. The model is
-  the one that the end item leaves, and nothing follows that item.
+  The shared settings begin as in its "At first" column. The layouts come from those items alone,
+  and nothing may follow the end item.
 - A shared setting lasts until its own item or a restore changes it, and a restore brings back what
   was saved. A choice adds just itself to the list, and `f0` empties it.
 - A field has the current settings and the waiting name, which it uses up. It goes at the end of the
   current report, as padding does. No item changes an earlier field, its choices or another report.
 - No two fields share a name or a bit, and every field lies inside its report.
-- A well-formed item is refused exactly when it lacks a name, a setting or a save that it needs, it
-  leaves a name without a field, it repeats a number or a label in the list of choices, or its field
-  has a name that's taken, a range that's empty or too wide, or a choice out of range or off step.
-
-The proofs begin with the lines that the standard library reads, and with the NAME=VALUE arguments.
-They end with the text that's handed to it to print.
+- A descriptor is refused if an item lacks a name, a shared setting or a save that it needs, leaves a
+  name without a field, or repeats a number or a label in the list of choices.
+- It's also refused if a field has a name that's taken, a range that's empty or too wide for its
+  bits, or a choice that's out of range or off step.
 
 These are only tested:
 - parsing the command line, choosing the command, opening the capture and splitting it into lines
-- that a valid capture or item is never refused as malformed, and which names, labels and units
-  are valid
+- that a valid capture or descriptor is never refused as malformed, and which names, labels and
+  units are valid
 - that the list of line breaks that a comment may not have is complete
-- what `layout` prints, the messages and most exit codes
+- what `layout` prints, the messages and the exit codes
 
 The tests compare `decode`, `set` and the choices in `layout` with a plain model that shares no code
 with them. It generates descriptors with decimals, units, choices and status fields, reports that are
