@@ -40,3 +40,50 @@ Each of these was seen and could hurt a user, but is documented or could fairly 
 6. **A unit can look like part of a number.** With the unit `e3`, `a=2e3` sets 2, and not 2,000.
 7. **Many steps through huge lists are slow.** Stepping 10,000 fields of 100,000 choices each took
    40 s, against 0.5 s for typed values. With 250 choices each, it took 0.03 s.
+
+## 2027-01-08, at 99bfb6e
+One minor bug found. This review looked where the one above didn't.
+
+**Bug: a valid unit, `ﾟC`, gets the whole descriptor refused**
+
+Its first character is U+FF9F, the half-width mark that Japanese character displays use for a degree
+sign.
+
+    descriptor 11 01 21 08 41 1e 74 ef be 9f 43 a1 74 d0 e0
+    report 01 16
+
+- Right answer: `decode` prints `report 1: t=22ﾟC`, and `set t=up` prints `01 17`. README.md allows
+  any printable unit with no spaces, unless it begins with a digit, a point, a comma or a character
+  with no width. This one is one column wide, by both `wcwidth` and Stet's `unicode.char_width`.
+  The full-width `゜C` works, as do `°C`, `ºC` and `˚C`.
+- What it did: all three commands exit with 2. The message is `line 1: descriptor byte 6: a unit is
+  printable UTF-8 with no spaces, and can't look like more of a number`.
+- Some other visible letters are refused at the start of a unit too, though they're unlikely there:
+  U+FF9E, Thai U+0E33, Lao U+0EB3, and many single Hangul letters, such as U+314F.
+
+**Tried, on the built program**
+- `layout`'s whole output and exit code, against a new model of README.md, on 67,364 altered copies
+  of the two example descriptors, of which 11,879 were valid. Each byte was changed, dropped or cut
+  at, and items were moved, added, dropped or given the long size. All agreed.
+- Every character of Unicode 14, at the start and in the middle of a unit. About 50 odd units
+  through all three commands and a refusal.
+- Misplaced options, `--`, empty and non-UTF-8 arguments, odd file names, settings that are also
+  file names, the C locale, and standard streams that are closed or partly read.
+- Pseudo-terminals and TCP sockets as input. A hang-up or a reset gives exit 2 and no command. Also
+  non-blocking pipes, input a byte at a time, 50,000 warnings to a slow reader, and signals in `set`.
+- 30 million piped reports took 29 s to decode and 10 s for `set`, each in under 2 MB. `layout` of
+  100,000 fields with 250 choices each took 6 s and 500 MB. `set` on a report of 16 MB, or on all 256
+  report numbers, took under 1 s.
+
+**For the owner to decide**
+
+Each of these was seen and could hurt a user, but is documented or could fairly be wanted.
+1. **On a serial port set to `min 0`, a pause counts as the end of the capture.** With the air
+   conditioner's last report still to come on such a pseudo-terminal, `set fan=up` printed
+   `01 34 b7 ee ab`, with power off, and `decode` stopped early. Both exited with 0. `cat` stops
+   there too.
+2. **One report that the descriptor doesn't declare blocks `set`.** Add `report 09 00` to the air
+   conditioner, and `fan=up` is refused until report 1 comes again. NOTES.md says so, but a model
+   that sends an undeclared heartbeat after each status would need its captures edited by hand.
+3. **`1/min`, a common unit for fan and spin speeds, makes a descriptor malformed,** since it begins
+   with a digit. README.md says so, but then none of that model's fields can be read or set.
