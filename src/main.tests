@@ -371,6 +371,20 @@ test "a choice that's labeled up or down is set, wherever a step would lead" wit
   })
 }
 
+test "beside a choice that's labeled up, down is an unknown label" with scenarios {
+  capture = """
+    descriptor 11 01 21 04 41 05 a3 66 61 6e d0  # fan, 4 bits, 0 to 5
+    descriptor f3 00 75 70  f5 01 01 6d 69 64  f5 01 02 6c 6f 77  # up=0, mid=1, low=2
+    descriptor a4 76 61 6e 65 d0 e0  # vane
+    report 01 13
+    """
+  with_tool(() => {
+    expect run_command("set - fan=up vane=down", input: capture)
+      == failed(1, `vane can't be "down": this model takes one of up=0, mid=1, low=2`)
+    expect run_command("set - fan=down vane=up", input: capture) == printed(["01 02"])
+  })
+}
+
 test "decode and set agree with a plain model" (
   steps: List<plain_model.Step>,
   noise: u64,
