@@ -144,6 +144,11 @@ pub proof fn every_choice_is_accepted(field: Field, choice: Choice, text: Str, p
   }
 }
 
+// Whatever a field's labels are, the two words never lead to the same value.
+pub proof fn up_is_never_down(format: Format, present: Int, value: Int) {
+  claim not (asks_for(format, "up", present, value) and asks_for(format, "down", present, value))
+}
+
 spec fn accepts_all(layout: Layout, wanted: Wanted, latest: [u8]) -> Bool {
   every field in layout.fields {
     if wanted.get(field.name) is some(text) { accepts(field, text, field.value_in(latest)) }

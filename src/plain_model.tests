@@ -268,6 +268,7 @@ pub fn Appliance.commands(self, wanted: [(Field, Int)]) -> Text? {
 // The value that a word stands for, as one of the field's labels or else as a step.
 pub fn Appliance.value_for(self, field: Field, word: Label) -> Int? {
   if field.number_of(word) is some(number) { return number }
+  if [Label.up, :down].any(label => field.number_of(label) is not none) { return none }
   present = field.read(try @latest_bits(field.settings.report))
   numbers = field.settings.choices.keys().sorted()
   match word {
