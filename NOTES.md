@@ -1,14 +1,5 @@
 # Notes
 
-## Open questions
-- **What if a choice is labeled `up` or `down`, as a vane's might be?** Rules 7 and 8 say that a label
-  means its own number, so `vane=up` sets that choice and isn't a step. The other word still steps,
-  unless it's a label too. Stepping such a field both ways would need words that can't be labels.
-- **Should a plain number step from a value that the model doesn't take?** The step is added or taken
-  away, and rule 3 judges the result. So with 1 to 5, `up` turns 0 into 1, but `down` from 7 is
-  refused, and so is any step from a value that's off step. It could go to the nearest value in that
-  direction, as a field with choices does.
-
 ## Rules that must always hold
 1. Changing a setting leaves every other bit as it was in the latest report.
 2. The appliance is told exactly the value that I asked for, and a report shows exactly the value

@@ -129,7 +129,8 @@ typed the new value, and steps may be mixed with ordinary values.
     $ appliance set examples/heat-pump.txt mode=up
     appliance: mode is already at its highest
 
-If a field has a choice that's labeled `up` or `down`, that word sets the choice, and isn't a step.
+If a field has a choice that's labeled `up` or `down`, neither word is a step. One that's a label sets
+its choice, and one that isn't is refused like any unknown label.
 
 A plain number is never rounded. So if the report's value is off step, or more than a step out of
 range, a step is refused, and you have to type the value that you want.
@@ -160,10 +161,10 @@ libraries, and running out of memory or stack.
 **Steps**
 - A step starts from the field's value in the latest report, and goes one step or one choice in the
   direction that was asked. It never skips a value that the model takes, and never wraps round.
-- If a setting has a value that the model takes, `up` is refused only at the highest such value, and
-  `down` only at the lowest.
-- Only `up` and `down` are steps. If the field has a choice with that label, the word sets that
-  choice instead, even if it's several choices away or in the other direction.
+- If a setting has a value that the model takes, a step up is refused only at the highest such value,
+  and a step down only at the lowest.
+- Only `up` and `down` are steps, and only on a field that has neither as a label. From the same
+  report, the two words never lead to the same value.
 
 **`set`**
 - A command differs from the latest report only inside the fields that were named, and each of those

@@ -367,7 +367,9 @@ test "a choice that's labeled up or down is set, wherever a step would lead" wit
   capture = "{descriptor}\nreport 01 {each(0..=3)}2"
   with_tool(() => {
     expect run_command("set - a=up b=up", input: capture) == printed(["01 00"])
-    expect run_command("set - a=down b=down", input: capture) == printed(["01 31"])
+    expect run_command("set - b=down", input: capture) == printed(["01 32"])
+    expect run_command("set - a=down b=down", input: capture)
+      == failed(1, `a can't be "down": this model takes one of up=0, mid=1, low=2`)
   })
 }
 

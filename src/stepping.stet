@@ -7,14 +7,16 @@ pub table Direction | limit: Str {
   down              | "lowest"
 }
 
-// The step that this text asks for, if any. A label always means its own choice, even if it's
-// spelled like a direction.
+// The step that this text asks for, if any. A format with a choice that's labeled like a direction
+// has no steps, since its `up` may be the lower number.
 pub fn parse(format: Format, text: Str) -> Direction? {
-  claim (result == :up) == (text == "up" and not format.choices.has_label(text))
-  claim (result == :down) == (text == "down" and not format.choices.has_label(text))
+  spec has_steps = not format.choices.has_label("up") and not format.choices.has_label("down")
+  claim (result == :up) == (text == "up" and has_steps)
+  claim (result == :down) == (text == "down" and has_steps)
 
   direction = try Direction.from_name(text)
-  if format.choices.number_of(text) is none { direction } else { none }
+  if Direction.all.any(word => format.choices.number_of(word.name) is not none) { return none }
+  direction
 }
 
 spec fn Direction.leads(self, from: Int, to: Int) -> Bool {

@@ -11,10 +11,10 @@ test "the two words are in lower case, with nothing after them" {
     is none
 }
 
-test "a label isn't a direction" {
-  vane = with_choices([("up", -5), ("Down", 4)])
-  expect parse(vane, "up") is none
-  expect parse(vane, "down") == :down
+test "if either word is a label, neither is a direction" {
+  direction = each(Direction.all)
+  expect parse(with_choices([(each("up", "down"), -5), ("Down", 4)]), direction.name) is none
+  expect parse(with_choices([("upper", -5), ("Down", 4)]), direction.name) == direction
 }
 
 test "a plain number moves by its step, as far as the last value that's on one" {
