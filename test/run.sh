@@ -46,5 +46,15 @@ test "$code" = 101
 { "$PROGRAM" decode long || echo $? > code; } | head -n 1 > out
 test "$(cat code)" = 141
 
+# Another model's capture, of b=5.0, is written over one of a=5 while decode waits for its reader.
+{ echo 'descriptor 11 01 21 08 41 64 61 00 a1 61 d0 e0'; yes 'report 01 05' | head -n 200000; } > a
+{ echo 'descriptor 11 01 21 08 41 64 61 01 a1 62 d0 e0'; yes 'report 01 32' | head -n 200000; } > b
+echo 0 > code
+{ "$PROGRAM" decode a 2> err || echo $? > code; } |
+  { read -r first; cat b 1<> a; echo "$first"; cat; } > out
+test "$(cat code)" = 2
+grep -q 'the capture changed' err
+test "$(head -n 1 out)" = 'report 1: a=5'
+
 expect_exit 0 --help
 grep -q usage out
