@@ -1,5 +1,7 @@
 // These tests run the real main on a simulated machine.
-import server/scenarios { CommandResult, becomes_true, run_command, start_command }
+import io
+import sim
+import server/scenarios { CommandResult, becomes_true, main_host, run_command, start_command }
 import ./plain_model
 
 const air_conditioner: [u8] = embed "../examples/air-conditioner.txt"
@@ -384,6 +386,98 @@ test "beside a choice that's labeled up, down is an unknown label" with scenario
     expect run_command("set - fan=up vane=down", input: capture)
       == failed(1, `vane can't be "down": this model takes one of up=0, mid=1, low=2`)
     expect run_command("set - fan=down vane=up", input: capture) == printed(["01 02"])
+  })
+}
+
+// Two models' captures, of a=5 and of b=5.0. They're the same size, and take more than one read.
+const repeats = 400
+
+const first_capture =
+  "descriptor 11 01 21 08 41 64\ndescriptor 61 00 a1 61 d0 e0" + "\nreport 01 05".repeat(repeats)
+
+const second_capture =
+  "descriptor 11 01 21 08 41 64\ndescriptor 61 01 a1 62 d0 e0" + "\nreport 01 32".repeat(repeats)
+
+// What another program may do to the capture, which is the file named live.
+type Meddling = overwrite(Text) | append(Text) | rename_over(Text) | remove
+
+fn meddle(meddling: Meddling) {
+  match meddling {
+    :overwrite(text) => io.open_to_write("live").write_at(0, text)
+    :append(text) => io.open_to_write("live").add(text)
+    :rename_over(text) => io.save("live", text)
+    :remove => io.remove("live")
+  }
+}
+
+// Runs a command once for each of its file operations, and meddles just before that one. The last
+// run is left alone. Returns the outcomes in order, without repeats.
+fn outcomes_with(meddling: Meddling, command: Str, capture: Str) -> List<CommandResult> {
+  var outcomes = List<CommandResult>(), operation = 0
+  loop {
+    operation += 1
+    main_host().write_file("live", capture)
+    (outcome, meddled) = sim.pause_at_file_operation(
+      operation,
+      1m,
+      () => run_command(command),
+      _ => main_host().run_function(() => meddle(meddling) catch e { panic("{e}") }),
+    )
+
+    outcomes.push_unique(outcome)
+    if meddled is none { return outcomes }
+  }
+}
+
+test "whenever a capture is overwritten, a run has one model or says that it changed"
+    with scenarios {
+  changed = failed(2, "the capture changed while it was being read")
+  with_tool(() => {
+    expect outcomes_with(:overwrite(second_capture), "set live a=up", first_capture)
+      == [failed(1, `this model has no field named "a"`), changed, printed(["01 06"])]
+
+    decoded = outcomes_with(:overwrite(second_capture), "decode live", first_capture)
+    expect decoded.filter(outcome => CommandResult { ..outcome, stdout: "" } != changed) == [
+      CommandResult { stdout: "report 1: b=5.0\n".repeat(repeats) },
+      CommandResult { stdout: "report 1: a=5\n".repeat(repeats) },
+    ]
+  })
+}
+
+test "a capture has changed if it no longer begins with a whole descriptor" with scenarios {
+  (text, complaint) = each(
+    ("x", `line 1: expected "descriptor" or "report"`),
+    ("descriptor x", "line 1: expected bytes in hex"),
+    ("report    ", "the capture has to begin with a descriptor"),
+  )
+  with_tool(() => {
+    expect outcomes_with(:overwrite(text), "set live a=up", first_capture) == [
+      failed(2, complaint),
+      failed(2, "the capture changed while it was being read"),
+      printed(["01 06"]),
+    ]
+  })
+}
+
+test "once a capture is open, it may be added to, replaced or removed" with scenarios {
+  meddling = each(
+    Meddling.append("\nreport 01 07"),
+    :append("0"),
+    :append("\nrepo"),
+    :append("\n{second_capture}"),
+    :rename_over(second_capture),
+    :remove,
+  )
+  command = each("set live a=up", "decode live")
+  capture = each(first_capture[..], first_capture.cut_text("\nreport").0)
+  with_tool(() => {
+    main_host().write_file("live", capture)
+    before = run_command(command)
+    main_host().run_function(() => meddle(meddling) catch e { panic("{e}") })
+    after = run_command(command)
+    for outcome in outcomes_with(meddling, command, capture) {
+      expect outcome == before or outcome == after
+    }
   })
 }
 
