@@ -38,7 +38,7 @@ A number is an optional `+` or `-`, and then digits with at most one point, so `
 |-|-|
 | 0 | Done |
 | 1 | `set` refused, and printed no command, or `decode` met a damaged report and went on |
-| 2 | The command line, the capture or its descriptor is malformed, or the file can't be read |
+| 2 | The command line, the capture or its descriptor is malformed, or the file changed or can't be read |
 | 101 | The output couldn't be written |
 | 141 | The pipe that it was writing to was closed, as by `head` |
 
@@ -54,6 +54,14 @@ rounded up to whole bytes.
 
 Neither a report nor a command has a checksum or a sequence number. So a garbled report of the right
 size can't be detected: `decode` shows its wrong values, and `set` copies its wrong bits.
+Nor can `set` notice a report that's lost without trace, as when a serial port's timeout ends the
+input early. It then builds on an older one.
+
+Once `decode` or `set` has read a named, ordinary file to its end, it checks that the file still
+begins with the descriptor that it used. If not, it says that the capture changed and exits with 2.
+`set` then prints no command. What `decode` has printed stays, and may be wrong. An overwrite that
+leaves the same descriptor may go unnoticed. It's safe to append to the file, or to rename another
+over it. Pipes, devices and standard input aren't checked.
 
 ## Descriptors
 The high four bits of an item's first byte are its tag, and the low four are the size of the data
@@ -138,7 +146,7 @@ range, a step is refused, and you have to type the value that you want.
 ## What's proved, and what's only tested
 The rules below are proved for every input, unless the run crashes. The proofs cover the work from the
 capture's lines and your NAME=VALUE arguments to the text that's ready to print. They take the lines
-as they're read, so they don't protect you if the file is overwritten during a run.
+as they're read, and noticing that the file was overwritten during a run is only tested.
 
 The program's own code is proved to crash only if a report has over 2^56 bits, the count of lines
 overflows, or it can't find the line to blame for a malformed descriptor. That leaves out the

@@ -15,7 +15,13 @@ pub data Line { number: Int, kind: Kind, bytes: List<u8>? }
 pub type Kind = descriptor | report
 
 // `ahead` is the first report, which has to be read to find where the descriptor's lines end.
-pub type Capture { pub readonly lines: Lines, ahead: Line? = none }
+// `file` is there if it's a named, ordinary file. It's kept open, since another may take its name.
+pub type Capture {
+  pub readonly lines: Lines,
+  ahead: Line? = none,
+  file: io.File? = none,
+  used_descriptor: List<u8> = [],
+}
   claim if @ahead is some(line) { reports_in(@lines.seen) == [line.bytes] }
 
 // The bytes of each report in these lines of text, or none where its hex is bad.
@@ -70,7 +76,12 @@ pub spec fn Capture.reports_returned(self) -> [List<u8>?] {
   if @ahead is none or reports.is_empty() { reports } else { reports[..reports.size - 1] }
 }
 
-pub fn Capture.new(take reader: io.Reader) -> Capture { Capture { lines: Lines.new(reader) } }
+// Reads standard input if there's no path.
+pub fn Capture.open(path: Path?) -> Capture {
+  file = io.open(path else return Capture { lines: Lines.new(io.stdin()) })
+  if file.stat().kind is not :file { return Capture { lines: Lines.new(file.into_reader()) } }
+  Capture { lines: Lines.new(file.reader()), file }
+}
 
 pub fn Capture.read_model(edit self) -> Model {
   proved require @lines.seen.is_empty()
@@ -104,6 +115,7 @@ pub fn Capture.read_model(edit self) -> Model {
     fail BadCapture { message: "the capture has to begin with a descriptor" }
   }
 
+  @used_descriptor = bytes
   descriptor.parse(bytes) catch e {
     (_, number) =
       starts.last_where(((start, _)) => start <= e.offset) else panic("the first line starts at 0")
@@ -127,12 +139,32 @@ pub fn Capture.next_report(edit self) -> Line? {
   claim if succeeds and are_all_known(old @lines.seen) { are_all_known(@lines.seen) }
 
   if @ahead.take() is some(first) { return first }
-  line = try next_line(edit @lines)
+  line = next_line(edit @lines) else {
+    if @has_changed() {
+      fail BadCapture { message: "the capture changed while it was being read" }
+    }
+
+    return none
+  }
+
   if line.kind is :descriptor {
     fail fault(line.number, "a descriptor can't follow a report, since a capture is one connection")
   }
 
   line
+}
+
+// Whether the file no longer begins with the descriptor that was used, so that its reports may be
+// another model's. Anything that was appended is left out, since it may be half of a line.
+fn Capture.has_changed(self) -> Bool {
+  file = @file else return false
+  var again = Lines.new(file.reader(max_bytes: @lines.bytes_read())), found = List<u8>()
+  while (next_line(edit again) catch BadCapture(_) { return true }) is some(line) {
+    if line.kind is :report { break }
+    found.extend(line.bytes else return true)
+  }
+
+  found != @used_descriptor
 }
 
 // Returns the next line that isn't blank or just a comment.

@@ -15,6 +15,8 @@ pub fn Lines.new(take reader: io.Reader) -> Lines {
   Lines { reader }
 }
 
+pub fn Lines.bytes_read(self) -> Size { @reader.position() }
+
 pub fn Lines.next(edit self) -> List<u8>? {
   claim io.Reader.read_line.calls.size == 1
   claim if succeeds { io.Reader.read_line returned result }

@@ -217,6 +217,6 @@ fn receive(edit appliance: Session, line: capture.Line) -> u8? {
   }
 }
 
-fn open(file: cli.FileOrDash) -> Capture { Capture.new(io.reader_or_stdin(file.path())) }
+fn open(file: cli.FileOrDash) -> Capture { Capture.open(file.path()) }
 
 fn complain(message: Str) { Log.line("appliance: {system.unquoted_line(message)}") }

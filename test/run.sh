@@ -28,6 +28,13 @@ expect_output 'report 1: 1 byte' '  bits 0-3  a  setting  0 to 9'
 expect_exit 0 decode - < capture
 expect_output 'report 1: a=3'
 
+# A named pipe can only be read once.
+mkfifo pipe
+timeout 30 cp capture pipe &
+expect_exit 0 decode pipe
+expect_output 'report 1: a=3'
+wait
+
 expect_exit 0 set capture a=9
 expect_output '01 f9'
 
