@@ -57,11 +57,11 @@ size can't be detected: `decode` shows its wrong values, and `set` copies its wr
 Nor can `set` notice a report that's lost without trace, as when a serial port's timeout ends the
 input early. It then builds on an older one.
 
-Once `decode` or `set` has read a named, ordinary file to its end, it checks that the file still
-begins with the descriptor that it used. If not, it says that the capture changed and exits with 2.
-`set` then prints no command. What `decode` has printed stays, and may be wrong. An overwrite that
-leaves the same descriptor may go unnoticed. It's safe to append to the file, or to rename another
-over it. Pipes, devices and standard input aren't checked.
+Once `decode` or `set` has read the reports of a named, ordinary file, to its end or to a fault that
+stops the run, it checks that the file still begins with the descriptor that it used. If not, it says
+that the capture changed and exits with 2. `set` then prints no command. What `decode` has printed
+stays, and may be wrong. An overwrite that leaves the same descriptor may go unnoticed. It's safe to
+append to the file, or to rename another over it. Pipes, devices and standard input aren't checked.
 
 ## Descriptors
 The high four bits of an item's first byte are its tag, and the low four are the size of the data

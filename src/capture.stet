@@ -139,32 +139,42 @@ pub fn Capture.next_report(edit self) -> Line? {
   claim if succeeds and are_all_known(old @lines.seen) { are_all_known(@lines.seen) }
 
   if @ahead.take() is some(first) { return first }
-  line = next_line(edit @lines) else {
-    if @has_changed() {
-      fail BadCapture { message: "the capture changed while it was being read" }
-    }
 
-    return none
+  // An overwrite may first show as a broken line, or as a file that ends too soon.
+  next = next_line(edit @lines) catch e {
+    @fail_if_changed()
+    fail e
   }
 
-  if line.kind is :descriptor {
-    fail fault(line.number, "a descriptor can't follow a report, since a capture is one connection")
-  }
-
-  line
+  if next?.kind == :report { return next }
+  @fail_if_changed()
+  line = try next
+  fail fault(line.number, "a descriptor can't follow a report, since a capture is one connection")
 }
 
-// Whether the file no longer begins with the descriptor that was used, so that its reports may be
-// another model's. Anything that was appended is left out, since it may be half of a line.
-fn Capture.has_changed(self) -> Bool {
-  file = @file else return false
-  var again = Lines.new(file.reader(max_bytes: @lines.bytes_read())), found = List<u8>()
-  while (next_line(edit again) catch BadCapture(_) { return true }) is some(line) {
-    if line.kind is :report { break }
-    found.extend(line.bytes else return true)
+// If the file no longer begins with the descriptor that was used, its reports may be another
+// model's. It's read no further than before, since half of a line may have been appended.
+fn Capture.fail_if_changed(self) {
+  file = @file else return
+  is_same = has_descriptor(file.reader(max_bytes: @lines.bytes_read()), @used_descriptor) catch e {
+    match e {
+      BadCapture(_) | io.Error { reason: :busy, .. } => false  // It's busy if it has just shrunk.
+      io.Error(error) => fail error
+    }
   }
 
-  found != @used_descriptor
+  if not is_same {
+    fail BadCapture { message: "the capture changed while it was being read" }
+  }
+}
+
+fn has_descriptor(take reader: io.Reader, expected: [u8]) -> Bool {
+  var input = Lines.new(reader), found = List<u8>()
+  while next_line(edit input) is some(line) and line.kind is :descriptor {
+    found.extend(line.bytes else return false)
+  }
+
+  found == expected
 }
 
 // Returns the next line that isn't blank or just a comment.

@@ -398,12 +398,19 @@ const first_capture =
 const second_capture =
   "descriptor 11 01 21 08 41 64\ndescriptor 61 01 a1 62 d0 e0" + "\nreport 01 32".repeat(repeats)
 
+const no_field_a = failed(1, `this model has no field named "a"`)
+const changed_capture = failed(2, "the capture changed while it was being read")
+
 // What another program may do to the capture, which is the file named live.
-type Meddling = overwrite(Text) | append(Text) | rename_over(Text) | remove
+type Meddling = overwrite(Text) | empty_and_write(Text) | append(Text) | rename_over(Text) | remove
 
 fn meddle(meddling: Meddling) {
   match meddling {
     :overwrite(text) => io.open_to_write("live").write_at(0, text)
+    :empty_and_write(text) => {
+      io.open_to_write("live").resize(0)
+      meddle(:append(text))
+    }
     :append(text) => io.open_to_write("live").add(text)
     :rename_over(text) => io.save("live", text)
     :remove => io.remove("live")
@@ -431,16 +438,16 @@ fn outcomes_with(meddling: Meddling, command: Str, capture: Str) -> List<Command
 
 test "whenever a capture is overwritten, a run has one model or says that it changed"
     with scenarios {
-  changed = failed(2, "the capture changed while it was being read")
   with_tool(() => {
     expect outcomes_with(:overwrite(second_capture), "set live a=up", first_capture)
-      == [failed(1, `this model has no field named "a"`), changed, printed(["01 06"])]
+      == [no_field_a, changed_capture, printed(["01 06"])]
 
     decoded = outcomes_with(:overwrite(second_capture), "decode live", first_capture)
-    expect decoded.filter(outcome => CommandResult { ..outcome, stdout: "" } != changed) == [
-      CommandResult { stdout: "report 1: b=5.0\n".repeat(repeats) },
-      CommandResult { stdout: "report 1: a=5\n".repeat(repeats) },
-    ]
+    expect decoded.filter(outcome => CommandResult { ..outcome, stdout: "" } != changed_capture)
+      == [
+        CommandResult { stdout: "report 1: b=5.0\n".repeat(repeats) },
+        CommandResult { stdout: "report 1: a=5\n".repeat(repeats) },
+      ]
   })
 }
 
@@ -451,11 +458,32 @@ test "a capture has changed if it no longer begins with a whole descriptor" with
     ("report    ", "the capture has to begin with a descriptor"),
   )
   with_tool(() => {
-    expect outcomes_with(:overwrite(text), "set live a=up", first_capture) == [
-      failed(2, complaint),
-      failed(2, "the capture changed while it was being read"),
-      printed(["01 06"]),
-    ]
+    expect outcomes_with(:overwrite(text), "set live a=up", first_capture)
+      == [failed(2, complaint), changed_capture, printed(["01 06"])]
+  })
+}
+
+// The outcome without the warnings of damaged reports that came before its last message.
+fn verdict(outcome: CommandResult) -> (Int, Text, Text) {
+  (outcome.exit_code, outcome.stdout, outcome.stderr.lines().last() else "")
+}
+
+test "an overwrite that breaks a line is reported as a change" with scenarios {
+  shifted = " ".repeat(each(1..13)) + second_capture
+  with_tool(() => {
+    // Between opening the file and reading it, an overwrite leaves one model, cut at the old size.
+    cut_short = run_command("set - a=up", input: shifted[..first_capture.size])
+    outcomes = outcomes_with(:empty_and_write(shifted), "set live a=up", first_capture)
+    expect Set.of(outcomes.map(verdict))
+      == Set.of([no_field_a, cut_short, changed_capture, printed(["01 06"])].map(verdict))
+  })
+}
+
+test "a shorter capture is reported as a change, once the descriptor has been read" with scenarios {
+  shorter = second_capture.cut_text("\nreport").0
+  with_tool(() => {
+    expect outcomes_with(:empty_and_write(shorter), "set live a=up", first_capture)
+      == [no_field_a, failed(2, `"live": it's busy`), changed_capture, printed(["01 06"])]
   })
 }
 
