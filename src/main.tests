@@ -278,7 +278,32 @@ test "set takes a choice by label or number, and lists them if it refuses" with 
 
 test "a command keeps another field's value that isn't a choice" with scenarios {
   with_tool(() => {
-    expect run_command("set - power=on", input: pump_sends(["01 14"])) == printed(["01 15"])
+    expect run_command("set - power=on", input: pump_sends(["01 14"])) == CommandResult {
+      stdout: "01 15\n",
+      stderr: "appliance: warning: a command keeps mode=2 (not a choice)\n",
+    }
+  })
+}
+
+// The air conditioner, with a target of 21.6°C in its last report.
+const off_step_target = air_conditioner.replace("01 37 b7 5c ac", "01 37 b6 5c ac")
+
+test "set warns if a command sends a value that's off step" with scenarios {
+  with_tool(() => {
+    expect run_command("set - fan=up", input: off_step_target) == CommandResult {
+      stdout: "01 39 b6 5c ac\n",
+      stderr: "appliance: warning: a command keeps target=21.6°C (off step)\n",
+    }
+  })
+}
+
+test "set doesn't warn of a status, or of a value that isn't sent" with scenarios {
+  with_tool(() => {
+    expect run_command("set - eco=on", input: pump_sends(["02 04"])) == printed(["02 05"])
+    expect run_command("set - target=21.5", input: off_step_target) == printed(["01 f7 b5 5c ac"])
+    expect run_command("set - timer=720", input: off_step_target) == printed(["02 d0 02"])
+    expect run_command("set - fan=up timer=1", input: off_step_target)
+      == failed(1, `timer can't be "1": this model takes 0min to 720min in steps of 15min`)
   })
 }
 
