@@ -252,7 +252,7 @@ spec fn changes_only(before: Model, after: Model, report: u8) -> Bool {
     and every other: u8 { other == report or after.get(other) == before.get(other) }
 }
 
-spec fn fields_in(model: Model, report: u8) -> [Field] {
+pub spec fn fields_in(model: Model, report: u8) -> [Field] {
   if model.get(report) is some(layout) { layout.fields } else { [] }
 }
 

@@ -1,7 +1,7 @@
 // The text that the commands print.
 import codec
 import unicode
-import ./descriptor { Model }
+import ./descriptor { Model, fields_in }
 import ./layouts { Field, Layout }
 import ./session
 
@@ -82,6 +82,20 @@ pub proof fn label_reads_back(field: Field, label: Str, value: Int) {
   require field.format.choices.has_label(label), field.format.denotes(label, value)
 
   claim field_text(field, value) == " " + field.name + "=" + label
+}
+
+// A line for each setting that has a value in these commands that the model doesn't take.
+pub spec fn warnings_text(model: Model, commands: [MapEntry<u8, List<u8>>]) -> [u8] {
+  commands.flat_map(command => command_warnings_text(fields_in(model, command.key), command.value))
+}
+
+spec fn command_warnings_text(fields: [Field], payload: [u8]) -> [u8] {
+  fields.flat_map(field => warning_text(field, field.value_in(payload)))
+}
+
+spec fn warning_text(field: Field, value: Int) -> [u8] {
+  if field.role is :status or field.format.allows(value) { return [] }
+  "appliance: warning: a command keeps" + field_text(field, value) + "\n"
 }
 
 // The report's number and then the payload, in hex.

@@ -4,6 +4,7 @@ must only panic explicitly
 import cli
 import io
 import system
+import unix { Stderr }
 import ./capture { BadCapture, Capture }
 import ./changes { Wanted }
 import ./descriptor
@@ -121,6 +122,14 @@ fn print_commands(wanted: Wanted, take input: Capture) -> u8 {
 
   // Nothing is printed until every setting has been accepted.
   claim before Console.print(_) { changes.commands returned _ }
+
+  // Nor until there has been a warning of each value in the commands that the model doesn't take.
+  claim before Console.print(_) {
+    every changes.commands(appliance, _) returned commands {
+      spec warnings = display.warnings_text(appliance.model, commands.entry_list())
+      warnings.is_empty() or any Stderr.write(text) returned :done { text == warnings }
+    }
+  }
 
   // The output is those commands, and nothing else. A refusal prints none.
   claim changes.commands.calls.size <= 1

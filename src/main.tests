@@ -548,8 +548,8 @@ test "decode and set agree with a plain model" (
     for value in field.edge_values() {
       for text in field.spellings(value) {
         outcome = run_command("set - {field.name}={text}", input: capture)
-        if appliance.commands([(field, value)]) is some(stdout) {
-          expect outcome == CommandResult { stdout }
+        if appliance.commands([(field, value)]) is some(expected) {
+          expect outcome == expected
         } else {
           expect outcome.exit_code == 1 and outcome.stdout == ""
         }
@@ -591,8 +591,8 @@ test "they agree on several settings, after repeated and damaged reports" (
 
     outcome = run_command("set -{arguments}", input: appliance.capture())
     expect lines_blamed(outcome) == damaged
-    if appliance.commands(wanted) is some(stdout) {
-      expect outcome.exit_code == 0 and outcome.stdout == stdout
+    if appliance.commands(wanted) is some(expected) {
+      expect outcome == CommandResult { ..expected, stderr: decoded.stderr + expected.stderr }
     } else {
       expect outcome.exit_code == 1 and outcome.stdout == ""
       expect outcome.stderr.contains("there's no current report")
@@ -620,8 +620,8 @@ test "they agree on each field's choices, and on which labels it takes" (
     for label in plain_model.Label.all {
       outcome = run_command("set - {field.name}={label.text}", input: capture)
       if appliance.value_for(field, label) is some(value)
-          and appliance.commands([(field, value)]) is some(stdout) {
-        expect outcome == CommandResult { stdout }
+          and appliance.commands([(field, value)]) is some(expected) {
+        expect outcome == expected
       } else {
         expect outcome.exit_code == 1 and outcome.stdout == ""
       }
@@ -645,8 +645,8 @@ test "they agree on a step from each choice, and from around each end of a range
         for word in [plain_model.Label.up, :down] {
           outcome = run_command("set - {field.name}={word.text}", input: appliance.capture())
           if appliance.value_for(field, word) is some(value)
-              and appliance.commands([(field, value)]) is some(stdout) {
-            expect outcome == CommandResult { stdout }
+              and appliance.commands([(field, value)]) is some(expected) {
+            expect outcome == expected
           } else {
             expect outcome.exit_code == 1 and outcome.stdout == ""
             expect outcome.stderr.starts_with("appliance: {field.name} ")

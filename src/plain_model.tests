@@ -1,6 +1,7 @@
 // A slow and obvious appliance, which shares no code with the program. It writes its own
 // descriptor, and keeps each report as a list of bits.
 import codec
+import server/scenarios { CommandResult }
 
 pub table Report | number: Int {
   lowest         | 0
@@ -236,9 +237,7 @@ pub fn Appliance.status(self) -> Text {
     bits = sent.bits else continue
     text += "report {sent.report.number}:"
     for field in @fields.filter(field => field.settings.report == sent.report) {
-      value = field.read(bits)
-      number = "{field.numeral(value)}{field.settings.unit}{field.settings.remark(value)}"
-      text += " {field.name}={field.settings.choices.get(value) else number}"
+      text += " {field.shown(bits)}"
     }
 
     text += "\n"
@@ -247,9 +246,9 @@ pub fn Appliance.status(self) -> Text {
   text
 }
 
-// What set should print, or none if it should refuse.
-pub fn Appliance.commands(self, wanted: [(Field, Int)]) -> Text? {
-  var text = ""
+// The commands that set should print and its warnings about them, or none if it should refuse.
+pub fn Appliance.commands(self, wanted: [(Field, Int)]) -> CommandResult? {
+  var stdout = "", stderr = ""
   for report in @bit_counts.keys() {
     changes = wanted.filter(((field, _)) => field.settings.report == report)
     if changes.is_empty() { continue }
@@ -259,10 +258,15 @@ pub fn Appliance.commands(self, wanted: [(Field, Int)]) -> Text? {
       field.write(edit bits, value)
     }
 
-    text += hex(report, bits) + "\n"
+    stdout += hex(report, bits) + "\n"
+    for field in @fields.filter(field => field.settings.report == report) {
+      if field.role is :setting and field.settings.remark(field.read(bits)) != "" {
+        stderr += "appliance: warning: a command keeps {field.shown(bits)}\n"
+      }
+    }
   }
 
-  text
+  CommandResult { stdout, stderr }
 }
 
 // The value that a word stands for, as one of the field's labels or else as a step.
@@ -309,6 +313,12 @@ fn Field.read(self, bits: [Int]) -> Int {
   }
 
   value
+}
+
+fn Field.shown(self, bits: [Int]) -> Text {
+  value = @read(bits)
+  number = "{@numeral(value)}{@settings.unit}{@settings.remark(value)}"
+  "{@name}={@settings.choices.get(value) else number}"
 }
 
 fn Field.write(self, edit bits: [Int], value: Int) {
