@@ -31,6 +31,12 @@ Build it with `stet build`, which writes tmp/main. The examples call that file `
 Give `-` as the capture to read standard input. `decode` prints each report as it arrives. `set`
 prints one command for each report that has a named setting.
 
+A command keeps the reported value of each field that you didn't name. If that's a setting, and its
+value is out of range, off step or not a choice, `set` first warns of it on standard error, and still
+exits with 0. If the warning can't be written, there's no command.
+
+    appliance: warning: a command keeps target=21.6°C (off step)
+
 A number is an optional `+` or `-`, and then digits with at most one point, so `21`, `+21`, `21.` and
 `021.00` are all the same. It has no exponent. Its unit may be left out, but any other unit is refused.
 
@@ -39,7 +45,7 @@ A number is an optional `+` or `-`, and then digits with at most one point, so `
 | 0 | Done |
 | 1 | `set` refused, and printed no command, or `decode` met a damaged report and went on |
 | 2 | The command line, the capture or its descriptor is malformed, or the file changed or can't be read |
-| 101 | The output couldn't be written |
+| 101 | The output, or a warning about a command, couldn't be written |
 | 141 | The pipe that it was writing to was closed, as by `head` |
 
 ## Captures
@@ -186,6 +192,8 @@ libraries, and running out of memory or stack.
   the model takes, or there's no latest report to build on.
 - Standard output is exactly those commands, in hex and in the descriptor's order. After a refusal,
   it's empty.
+- Before any command is printed, a warning has been written for each setting in the commands whose
+  value the model doesn't take. It shows the field as `decode` does.
 
 **`decode`**
 - Each line has the values in the report that was just read, with the right labels and remarks.
@@ -210,7 +218,7 @@ These are only tested:
 - that a valid capture or descriptor is never refused as malformed, and which names, labels and
   units are valid
 - that the list of line breaks that a comment may not have is complete
-- what `layout` prints, the messages and the exit codes
+- what `layout` prints, the other messages and the exit codes
 
 The tests compare `decode`, `set` and the choices in `layout` with a plain model that shares no code
 with them. It generates descriptors with decimals, units, choices and status fields, reports that are

@@ -2,6 +2,7 @@
 import codec
 import unicode
 import ./descriptor { Model, fields_in }
+import ./formats { Value }
 import ./layouts { Field, Layout }
 import ./session
 
@@ -19,7 +20,6 @@ fn field_row(field: Field) -> List<Text> {
   [place, field.name, field.role.name, field.format.show_allowed()]
 }
 
-// A value that breaks the model's own limits is shown as it was sent, with a remark.
 pub fn status_line(report: u8, layout: Layout, payload: [u8]) -> Text {
   require payload.size == layout.byte_count()
 
@@ -29,16 +29,22 @@ pub fn status_line(report: u8, layout: Layout, payload: [u8]) -> Text {
   for at, field in layout.fields {
     invariant line == status_text(report, layout.fields[..at], payload)
 
-    value = field.read(payload)
-    if field.format.choices.label_of(value) is some(label) {
-      line.add(" {field.name}={label}")
-    } else {
-      line.add(" {field.name}={field.format.show(value)}")
-      if field.format.violation(value) is some(violation) { line.add(" ({violation.description})") }
-    }
+    add_field(edit line, field, field.read(payload))
   }
 
   line
+}
+
+// A value that breaks the model's own limits is shown as it was sent, with a remark.
+fn add_field(edit line: Text, field: Field, value: Value) {
+  claim line == old line + field_text(field, value)
+
+  if field.format.choices.label_of(value) is some(label) {
+    line.add(" {field.name}={label}")
+  } else {
+    line.add(" {field.name}={field.format.show(value)}")
+    if field.format.violation(value) is some(violation) { line.add(" ({violation.description})") }
+  }
 }
 
 // A line for each message that isn't damaged, in order.
@@ -82,6 +88,41 @@ pub proof fn label_reads_back(field: Field, label: Str, value: Int) {
   require field.format.choices.has_label(label), field.format.denotes(label, value)
 
   claim field_text(field, value) == " " + field.name + "=" + label
+}
+
+pub fn warnings(model: Model, commands: [MapEntry<u8, List<u8>>]) -> Text {
+  proved require every command in commands { session.fits(model, command.key, command.value) }
+
+  claim result == warnings_text(model, commands)
+
+  var text = ""
+  for at, command in commands {
+    invariant text == warnings_text(model, commands[..at])
+
+    text.add(command_warnings(model[command.key], command.value))
+  }
+
+  text
+}
+
+fn command_warnings(layout: Layout, payload: [u8]) -> Text {
+  require payload.size == layout.byte_count()
+
+  claim result == command_warnings_text(layout.fields, payload)
+
+  var text = ""
+  for at, field in layout.fields {
+    invariant text == command_warnings_text(layout.fields[..at], payload)
+
+    value = field.read(payload)
+    if field.role is :setting and field.format.violation(value) is not none {
+      text.add("appliance: warning: a command keeps")
+      add_field(edit text, field, value)
+      text.add("\n")
+    }
+  }
+
+  text
 }
 
 // A line for each setting that has a value in these commands that the model doesn't take.

@@ -27,6 +27,7 @@ data BadAssignment { message: Text }
 const damaged_report: u8 = 1
 const refused: u8 = 1
 const bad_input: u8 = 2
+const lost_output: u8 = 101
 
 fn main() -> u8 {
   // Nothing is added to what a command prints. `cli` prints the help.
@@ -145,10 +146,11 @@ fn print_commands(wanted: Wanted, take input: Capture) -> u8 {
 
   claim if fails or result != 0 { io.printed() == "" }
 
-  // Once the capture has been read, only `changes.commands` may refuse.
+  // Once the capture has been read, only a refusal or a lost warning stops the commands.
   claim if fails { read_session failed _ }
   claim if succeeds {
-    changes.commands called and (result == 0) == (changes.commands returned _)
+    changes.commands called
+      and (result == 0) == (changes.commands returned _ and Stderr.write never returned :failed(_))
   }
 
   appliance = read_session(edit input)
@@ -156,6 +158,10 @@ fn print_commands(wanted: Wanted, take input: Capture) -> u8 {
     complain("{refusal}")
     return refused
   }
+
+  // Unlike a log, this says whether the warnings were written.
+  warnings = display.warnings(appliance.model, commands.entry_list())
+  if not warnings.is_empty() and Stderr.write(warnings) is :failed(_) { return lost_output }
 
   print_payloads(commands.entry_list())
   0

@@ -377,7 +377,11 @@ test "a step may start from a value that the model doesn't take" with scenarios 
   with_tool(() => {
     expect run_command("set - mode=up", input: between) == printed(["01 18"])
     expect run_command("set - mode=down", input: between) == printed(["01 12"])
-    expect run_command("set - mode=down", input: beyond) == printed(["01 78"])
+    expect run_command("set - mode=down", input: beyond) == CommandResult {
+      stdout: "01 78\n",
+      stderr: "appliance: warning: a command keeps fan=7 (out of range)\n",
+    }
+
     expect run_command("set - mode=up", input: beyond)
       == failed(1, "mode is already past its highest")
     expect run_command("set - fan=down", input: beyond)

@@ -60,7 +60,7 @@ pub spec fn is_good(model: Model, bytes: [u8]) -> Bool {
   bytes.size > 0 and fits(model, bytes[0], bytes[1..])
 }
 
-spec fn fits(model: Model, report: u8, payload: [u8]) -> Bool {
+pub spec fn fits(model: Model, report: u8, payload: [u8]) -> Bool {
   model.get(report) is some(layout) and payload.size == layout.byte_count()
 }
 

@@ -74,9 +74,10 @@ timeout 30 "$PROGRAM" decode growing > out
 test "$(tr ' ' '\n' < out | grep -c '=c50000$')" = 50000
 grep -q ' c49999=50000 (not a choice) c50000=c50000 ' out
 
-timeout 30 "$PROGRAM" set growing $(seq -f 'c%g=c00000' 90000 99999) > out
+timeout 30 "$PROGRAM" set growing $(seq -f 'c%g=c00000' 90000 99999) > out 2> err
 test "$(tr ' ' '\n' < out | grep -c c3)" = 90000
+seq -f 'appliance: warning: a command keeps c%05g=50000 (not a choice)' 0 49999 | cmp - err
 
 # Each of these steps looks through nearly 100,000 choices.
-timeout 30 "$PROGRAM" set growing $(seq -f 'c%g=up' 99900 99999) > out
-"$PROGRAM" set growing $(seq -f 'c%g=c50001' 99900 99999) | cmp - out
+timeout 30 "$PROGRAM" set growing $(seq -f 'c%g=up' 99900 99999) > out 2> err
+"$PROGRAM" set growing $(seq -f 'c%g=c50001' 99900 99999) 2> err | cmp - out

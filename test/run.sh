@@ -49,6 +49,14 @@ code=0
 "$PROGRAM" set capture a=9 >&- 2> err || code=$?
 test "$code" = 101
 
+# A command isn't given if its warning is lost. Here b is 15, and only goes up to 9.
+printf 'descriptor 11 01 21 04 41 09 a1 61 d0 a1 62 d0 e0\nreport 01 f3\n' > beyond
+code=0
+"$PROGRAM" set beyond a=9 > out 2>&- || code=$?
+test "$code" = 101
+test ! -s out
+test "$("$PROGRAM" set beyond b=9 2>&-)" = '01 93'
+
 { cat capture; yes 'report 01 f3' | head -n 200000; } > long
 { "$PROGRAM" decode long || echo $? > code; } | head -n 1 > out
 test "$(cat code)" = 141
