@@ -418,6 +418,25 @@ test "beside a choice that's labeled up, down is an unknown label" with scenario
   })
 }
 
+test "the unit 1/min is taken as /min" with scenarios {
+  washer = """
+    descriptor 11 01 21 10 42 40 06 52 c8 00  # 16 bits, up to 1600, in steps of 200
+    descriptor 75 31 2f 6d 69 6e  # 1/min
+    descriptor a4 73 70 69 6e d0 e0  # spin
+    report 01 20 03
+    """
+  allowed = "0/min to 1600/min in steps of 200/min"
+  with_tool(() => {
+    expect run_command("layout -", input: washer)
+      == printed(["report 1: 2 bytes", "  bits 0-15  spin  setting  {allowed}"])
+    expect run_command("decode -", input: washer) == printed(["report 1: spin=800/min"])
+    expect run_command("set - spin=" + each("1200", "1200/min"), input: washer)
+      == printed(["01 b0 04"])
+    expect run_command("set - spin=12001/min", input: washer)
+      == failed(1, "spin can't be \"12001/min\": this model takes {allowed}")
+  })
+}
+
 // Two models' captures, of a=5 and of b=5.0. They're the same size, and take more than one read.
 const repeats = 400
 
