@@ -122,3 +122,13 @@ test "units in other scripts are accepted, with their marks and joiners" {
   text = each("℃", "ºC", "µg/m³", "‰", "/min", "分", "万", "นาที", "मिनट", "میلی\u{200c}متر")
   expect unit(text) == text
 }
+
+test "a unit that begins with 1/ is just as if it began with /" (rest: Text) {
+  expect unit("1/{rest}") == unit("/{rest}")
+}
+
+test "no other unit may begin with a digit" {
+  expect unit(
+    each("1", "1min", "2/min", "11/min", "01/min", "1./min", "１/min", "1\u{2044}min", "⅟min")
+  ) is none
+}

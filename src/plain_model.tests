@@ -13,13 +13,15 @@ pub type Width = Int where 1 <= it <= 32
 pub type Small = Int where 1 <= it <= 20
 pub type Decimals = Int where 0 <= it <= 9
 
-// The last two could be mistaken for part of a number.
-pub table Unit | text: Str {
-  unitless     | ""
-  celsius      | "°C"
-  percent      | "%"
-  exponent     | "e3"
-  negative     | "-5"
+// The last four could be mistaken for part of a number. `text` is what's shown and typed.
+pub table Unit | declared: Str | text: Str {
+  unitless     | ""            | ""
+  celsius      | "°C"          | "°C"
+  percent      | "%"           | "%"
+  exponent     | "e3"          | "e3"
+  negative     | "-5"          | "-5"
+  per_minute   | "1/min"       | "/min"
+  elevenths    | "1/11"        | "/11"
 }
 
 // The last four are also a field's name, a unit and the words for a step.
@@ -124,7 +126,7 @@ fn Appliance.take_step(edit self, step: Step) {
     }
     :unit(unit) => {
       @stack[top].unit = unit.text
-      @descriptor += " 7{unit.text.size} {codec.hex(unit.text)}"
+      @descriptor += " 7{unit.declared.size} {codec.hex(unit.declared)}"
     }
     :choices(choices) => for (label, steps) in choices {
       number = now.value_at(steps)
