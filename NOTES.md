@@ -19,6 +19,7 @@
 10. A step moves in the direction that I asked for. It never skips a value that the model takes, and
     never wraps round.
 11. `set` never gives a command with a setting that the model doesn't take, without warning me.
+12. A unit never changes the number that I read or type.
 
 ## Other rules
 - A report is damaged if its hex is bad, or its number or size doesn't match the descriptor. Since it

@@ -82,7 +82,7 @@ up to five bytes. Only a minimum, a maximum or a choice is signed, so a maximum 
 | 4 | maximum | a number | unset |
 | 5 | step | 1 or more, counted from the minimum | 1 |
 | 6 | decimals | 0 to 9. With 1, a value, bound or step of 215 means 21.5 | 0 |
-| 7 | unit | printable UTF-8 with no spaces, not beginning with a digit in any script, a decimal point or comma, or a character with no width | empty |
+| 7 | unit | printable UTF-8 with no spaces, not beginning with a digit in any script, a decimal point or comma, or a character with no width. But see below for `1/` | empty |
 | 8 | save | none. Puts the shared settings on a stack | |
 | 9 | restore | none. Takes the latest saved settings off it | |
 | a | name | for the next field only: an ASCII letter, then letters, digits, `_` or `-` | |
@@ -95,6 +95,9 @@ up to five bytes. Only a minimum, a maximum or a choice is signed, so a maximum 
 Items 1 to 7 and the list of choices are the shared settings. Each field needs a name that no other
 has, and a range that fits its width. It's stored in two's complement if its minimum is negative, and
 is otherwise unsigned.
+
+A unit that begins with `1/` is taken without its `1`, in all three commands. So with `1/min`, 1200 is
+shown as `1200/min`, and typed as that or `1200`. Typing `12001/min` means 12001.
 
 ## Choices
 A choice names a value, so `f4 01 01 6f 6e` says that 1 is `on`. A field takes the list of choices as
@@ -160,7 +163,8 @@ libraries, and running out of memory or stack.
 
 **Values**
 - A number that you type is read as exactly the decimal number that it spells, and is never rounded.
-  A number that's shown spells exactly its value.
+  A number that's shown spells exactly its value. With the field's unit after it, a number is read
+  just as it is alone.
 - A field's value is the number that its bits spell, signed or not.
 
 **Choices**

@@ -84,7 +84,8 @@ spec fn encodes(tag: Int, data: [u8], item: Item) -> Bool {
     :set(:maximum(maximum)) => tag == 0x4 and maximum == twos_complement(data)
     :set(:step(step)) => tag == 0x5 and step == little_endian(data)
     :set(:decimals(decimals)) => tag == 0x6 and decimals == little_endian(data)
-    :set(:unit(text)) => tag == 0x7 and text == data
+    :set(:unit(text)) => tag == 0x7
+      and text == if data.starts_with("1/") { data[1..] } else { data }
     :save => tag == 0x8 and data.is_empty()
     :restore => tag == 0x9 and data.is_empty()
     :name(text) => tag == 0xa and text == data
@@ -176,7 +177,8 @@ fn name(data: [u8]) -> Text? {
 
 // A unit is printed between a number and the next field, so it mustn't look like part of either.
 fn unit(data: [u8]) -> Unit? {
-  text = try data.utf8()
+  declared = try data.utf8()
+  text = if declared.starts_with("1/") { declared.trim_prefix("1") } else { declared }
   if text.chars.any(char => looks_blank(char) or char.is_unsafe_to_print()) { return none }
 
   // The normal form has a plain digit or point in place of a raised or full-width one.
