@@ -437,6 +437,14 @@ test "the unit 1/min is taken as /min" with scenarios {
   })
 }
 
+test "a unit may begin with the mark that Japanese displays use for degrees" with scenarios {
+  capture = "descriptor 11 01 21 08 41 1e 74 ef be 9f 43 a1 74 d0 e0\nreport 01 16\n"
+  with_tool(() => {
+    expect run_command("decode -", input: capture) == printed(["report 1: t=22ﾟC"])
+    expect run_command("set - t=23ﾟC", input: capture) == printed(["01 17"])
+  })
+}
+
 // Two models' captures, of a=5 and of b=5.0. They're the same size, and take more than one read.
 const repeats = 400
 
