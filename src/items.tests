@@ -113,13 +113,19 @@ fn appearance(char: Char) -> Str {
 test "whatever its characters, a unit stands apart from its value and is one word" {
   for code in 0..=0x10ffff {
     char = Char.of(u32(code)) else continue
-    if unit("{char}5") is not none { expect appearance(char) == "x" }
+    may_begin = appearance(char) == "x" and not char.is_unsafe_to_print()
+    expect unit("{char}5") == if may_begin { some("{char}5") } else { none }
     if unit("C{char}b=1") is not none { expect appearance(char) != " " }
   }
 }
 
 test "units in other scripts are accepted, with their marks and joiners" {
   text = each("℃", "ºC", "µg/m³", "‰", "/min", "分", "万", "นาที", "मिनट", "میلی\u{200c}متر")
+  expect unit(text) == text
+}
+
+test "a visible letter may begin a unit, even if its normal form has no width" {
+  text = each("\u{ff9e}", "\u{ff9f}", "\u{e33}", "\u{eb3}", "\u{314f}")
   expect unit(text) == text
 }
 
