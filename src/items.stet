@@ -180,12 +180,7 @@ fn unit(data: [u8]) -> Unit? {
   declared = try data.utf8()
   text = if declared.starts_with("1/") { declared.trim_prefix("1") } else { declared }
   if text.chars.any(char => looks_blank(char) or char.is_unsafe_to_print()) { return none }
-
-  // The normal form has a plain digit or point in place of a raised or full-width one.
-  if unicode.nfkd(text).char_list().first() is some(first) and not ends_number(first) {
-    return none
-  }
-
+  if text.char_list().first() is some(first) and not ends_number(first) { return none }
   Unit.of(text)
 }
 
@@ -195,7 +190,16 @@ fn looks_blank(char: Char) -> Bool {
   char.is_space() or is_filler or char == '\u{2800}'
 }
 
-// Whether a reader can see that a number stops before this character. U+066B is the Arabic point.
+// Whether a reader can see that a number stops before this character.
 fn ends_number(char: Char) -> Bool {
-  unicode.char_width(char) > 0 and not unicode.is_digit(char) and char is not '.' | ',' | '\u{66b}'
+  if unicode.char_width(char) == 0 { return false }
+
+  // The normal form has a plain digit or point in place of a raised or full-width one. It says
+  // nothing about width, since it turns some visible letters into combining marks.
+  not (unicode.nfkd("{char}").char_list().first() is some(plain) and looks_numeric(plain))
+}
+
+// U+066B is the Arabic point, and U+119E is the normal form of a Hangul letter that's just a dot.
+fn looks_numeric(char: Char) -> Bool {
+  unicode.is_digit(char) or char is '.' | ',' | '\u{66b}' | '\u{119e}'
 }

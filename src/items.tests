@@ -106,6 +106,7 @@ test "a unit can't make 2 look like another value, or like two fields" {
 fn appearance(char: Char) -> Str {
   if unicode.char_width(char) == 0 { return "" }
   if char.is_space() or unicode.is_default_ignorable(char) or char == '\u{2800}' { return " " }
+  if char == 'ㆍ' { return "." }
   plain = unicode.nfkd("{char}").char_list()[0]
   if unicode.is_digit(plain) { "0" } else if plain is '.' | ',' | '\u{66b}' { "." } else { "x" }
 }
