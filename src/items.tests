@@ -98,6 +98,7 @@ test "a unit can't make 2 look like another value, or like two fields" {
   expect item("74 e2 80 8b 35") fails :bad_unit  // A zero-width space and 5, which shows as 25.
   expect item("73 ef bc 95") fails :bad_unit  // A full-width 5.
   expect item("72 2c 35") fails :bad_unit  // A decimal comma and 5.
+  expect item("74 e2 80 9a 35") fails :bad_unit  // A low quotation mark and 5, which shows as 2,5.
   expect item("76 e3 85 a4 62 3d 31") fails :bad_unit  // A blank Hangul filler and b=1.
 }
 
