@@ -102,12 +102,16 @@ test "a unit can't make 2 look like another value, or like two fields" {
   expect item("76 e3 85 a4 62 3d 31") fails :bad_unit  // A blank Hangul filler and b=1.
 }
 
+const separator_look_alikes =
+  "¸‚ㆍꓸꓹꓺꓻ꘎\u{60c}\u{60d}\u{66c}\u{6d4}\u{701}\u{702}\u{10a50}\u{1d16d}"
+
 // What a reader takes a character for on a terminal. Every digit is given as 0, and every decimal
 // separator as a point.
 fn appearance(char: Char) -> Str {
   if unicode.char_width(char) == 0 { return "" }
   if char.is_space() or unicode.is_default_ignorable(char) or char == '\u{2800}' { return " " }
-  if char == 'ㆍ' { return "." }
+  if separator_look_alikes.contains("{char}") { return "." }
+  if unicode.category(char).label == "No" { return "0" }
   plain = unicode.nfkd("{char}").char_list()[0]
   if unicode.is_digit(plain) { "0" } else if plain is '.' | ',' | '\u{66b}' { "." } else { "x" }
 }
