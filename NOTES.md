@@ -1,5 +1,10 @@
 # Notes
 
+## Open questions
+- **Does rule 12 rule out units such as `e3`, `-5`, `/2`, `·5` or the letter `O`?** They're accepted,
+  since there's no fixed list of units. So 2 is shown as `2e3`, `2-5`, `2/2`, `2·5` or `2O`, and
+  typing that means 2. A person could still misread it.
+
 ## Rules that must always hold
 1. Changing a setting leaves every other bit as it was in the latest report.
 2. The appliance is told exactly the value that I asked for, and a report shows exactly the value
@@ -45,7 +50,7 @@
 - A name has to be followed by its field before any other name, padding or the end. Saving and
   restoring don't affect it. A save needs no restore.
 - Names and units are case-sensitive, and units are never converted.
-- There's no fixed list of units, so a model may have one such as `e3`, `-5` or the letter `O`, and
-  then 2 is shown as `2e3`, `2-5` or `2O`.
-- In a unit, a character that shows as a gap counts as a space, and one such as `²` or `½` counts as
-  a digit. So `m²` is a unit, but `⁰C`, with a raised zero for the degree sign, isn't.
+- In a unit, a character that shows as a gap counts as a space, and one such as `²`, `½` or `❶`
+  counts as a digit. So `m²` is a unit, but `⁰C`, with a raised zero for the degree sign, isn't.
+- A character that's drawn as a point or a comma counts as one, such as the low quote `‚` or the
+  Hangul letter `ㆍ`.

@@ -82,7 +82,7 @@ up to five bytes. Only a minimum, a maximum or a choice is signed, so a maximum 
 | 4 | maximum | a number | unset |
 | 5 | step | 1 or more, counted from the minimum | 1 |
 | 6 | decimals | 0 to 9. With 1, a value, bound or step of 215 means 21.5 | 0 |
-| 7 | unit | printable UTF-8 with no spaces, not beginning with a digit in any script, a decimal point or comma, or a character with no width. But see below for `1/` | empty |
+| 7 | unit | printable UTF-8 with no spaces, not beginning with a character that has no width, or that looks like a digit, point or comma. But see below for `1/` | empty |
 | 8 | save | none. Puts the shared settings on a stack | |
 | 9 | restore | none. Takes the latest saved settings off it | |
 | a | name | for the next field only: an ASCII letter, then letters, digits, `_` or `-` | |

@@ -192,14 +192,21 @@ fn looks_blank(char: Char) -> Bool {
 
 // Whether a reader can see that a number stops before this character.
 fn ends_number(char: Char) -> Bool {
-  if unicode.char_width(char) == 0 { return false }
+  if unicode.char_width(char) == 0 or looks_numeric(char) { return false }
 
   // The normal form has a plain digit or point in place of a raised or full-width one. It says
   // nothing about width, since it turns some visible letters into combining marks.
   not (unicode.nfkd("{char}").char_list().first() is some(plain) and looks_numeric(plain))
 }
 
-// U+066B is the Arabic point, and U+119E is the normal form of a Hangul letter that's just a dot.
+// Whether it's a digit or another numeral, or is drawn as a point or a comma.
 fn looks_numeric(char: Char) -> Bool {
-  unicode.is_digit(char) or char is '.' | ',' | '\u{66b}' | '\u{119e}'
+  match char {
+    '.' | ',' => true
+    '\u{b8}' | '\u{201a}' | '\u{1d16d}' => true  // A cedilla, a low quote and a musical dot.
+    '\u{60c}' | '\u{60d}' | '\u{66b}' | '\u{66c}' | '\u{6d4}' => true  // Arabic separators.
+    '\u{701}' | '\u{702}' | '\u{a60e}' | '\u{10a50}' => true  // Full stops in other scripts.
+    '\u{318d}' | '\u{a4f8}'..='\u{a4fb}' => true  // Hangul and Lisu letters.
+    else => unicode.category(char) is :decimal_number | :other_number
+  }
 }
