@@ -96,9 +96,7 @@ pub fn warnings(model: Model, commands: [MapEntry<u8, List<u8>>]) -> Text {
   claim result == warnings_text(model, commands)
 
   var text = ""
-  for at, command in commands {
-    invariant text == warnings_text(model, commands[..at])
-
+  for command in commands {
     text.add(command_warnings(model[command.key], command.value))
   }
 
