@@ -222,9 +222,11 @@ These are only tested:
 - that a valid capture or descriptor is never refused as malformed, and which names, labels and
   units are valid
 - that the list of line breaks that a comment may not have is complete
+- that `set` warns of no other value
 - what `layout` prints, the other messages and the exit codes
 
 The tests compare `decode`, `set` and the choices in `layout` with a plain model that shares no code
 with them. It generates descriptors with decimals, units, choices and status fields, reports that are
 repeated or damaged, steps, and several settings at once. They also run 100,000 fields, 100,000 choices
-and a million reports through the built program.
+and a million reports through the built program. Others overwrite, add to or replace a capture just
+before each file operation of a run.
