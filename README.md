@@ -99,11 +99,16 @@ is otherwise unsigned.
 A unit that begins with `1/` is taken without its `1`, in all three commands. So with `1/min`, 1200 is
 shown as `1200/min`, and typed as that or `1200`. Typing `12001/min` means 12001.
 
+There's no fixed list of units, so ones such as `e3`, `-5`, `/2`, `·5` and the letter `O` are
+accepted. The program shows and takes the right number, but a person may misread it: with the unit
+`e3`, the value 2 is shown as `2e3`, and typing that means 2. The list of characters that look like
+a digit, point or comma is made by hand, and isn't complete.
+
 ## Choices
 A choice names a value, so `f4 01 01 6f 6e` says that 1 is `on`. A field takes the list of choices as
 it stands when the field is declared. If the list is empty, the field is a plain number. A descriptor
 is malformed if a choice repeats a number or a label that's in the list, or if a field is declared
-while a choice is outside its range or off its step.
+while a choice is outside its range or off its step. A list that no field takes needn't fit either.
 
     $ appliance layout examples/heat-pump.txt
     report 1: 1 byte
@@ -127,8 +132,8 @@ while a choice is outside its range or off its step.
     appliance: mode can't be "2": this model takes one of auto=0, cool=1, heat=4
 
 `decode` shows a value with no label as a number, with one remark: `(out of range)`, else
-`(off step)`, else `(not a choice)`. `set` takes a choice's number, or its label in the same case and
-with no unit, and refuses any other value.
+`(off step)`, else `(not a choice)`. A remark isn't an error. `set` takes a choice's number, or its
+label in the same case and with no unit, and refuses any other value.
 
 ## Steps
 In place of a value, `set` takes `up` or `down`, in lower case and with nothing after it. A step starts
