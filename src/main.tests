@@ -3,26 +3,8 @@ import io
 import sim
 import server/scenarios { CommandResult, becomes_true, main_host, run_command, start_command }
 import ./plain_model
-
-const air_conditioner: [u8] = embed "../examples/air-conditioner.txt"
-const heat_pump: [u8] = embed "../examples/heat-pump.txt"
-
-// Report 1 has one byte, with the setting a in its low half. It goes up to 9.
-const tiny: Str = "descriptor 11 01 21 04 41 09 a1 61 d0 e0\n"
-
-fn with_tool(scene: fn()) {
-  scenarios.run(
-    main,
-    autostart: false,
-    files: [("ac", air_conditioner.utf8_lossy()), ("pump", heat_pump.utf8_lossy())],
-    scene,
-  )
-}
-
-fn printed(lines: [Str]) -> CommandResult { CommandResult { stdout: lines.join("\n") + "\n" } }
-
-fn failed(exit_code: u8, message: Str) -> CommandResult {
-  CommandResult { exit_code, stderr: "appliance: {message}\n" }
+import ./end_to_end/harness {
+  air_conditioner, failed, lines_blamed, printed, pump_sends, tiny, warned, with_tool,
 }
 
 test "layout prints each report's fields" with scenarios {
@@ -233,11 +215,6 @@ test "each setting is given once, as NAME=VALUE" with scenarios {
   })
 }
 
-// The heat pump's descriptor, with other reports.
-fn pump_sends(reports: [Str]) -> Text {
-  heat_pump.utf8_lossy().cut_text("\nreport").0 + reports.map(hex => "\nreport {hex}").join("")
-}
-
 test "layout lists a field's choices" with scenarios {
   with_tool(() => {
     expect run_command("layout pump") == printed([
@@ -278,10 +255,8 @@ test "set takes a choice by label or number, and lists them if it refuses" with 
 
 test "a command keeps another field's value that isn't a choice" with scenarios {
   with_tool(() => {
-    expect run_command("set - power=on", input: pump_sends(["01 14"])) == CommandResult {
-      stdout: "01 15\n",
-      stderr: "appliance: warning: a command keeps mode=2 (not a choice)\n",
-    }
+    expect run_command("set - power=on", input: pump_sends(["01 14"]))
+      == warned("01 15", kept: "mode=2 (not a choice)")
   })
 }
 
@@ -290,10 +265,8 @@ const off_step_target = air_conditioner.replace("01 37 b7 5c ac", "01 37 b6 5c a
 
 test "set warns if a command sends a value that's off step" with scenarios {
   with_tool(() => {
-    expect run_command("set - fan=up", input: off_step_target) == CommandResult {
-      stdout: "01 39 b6 5c ac\n",
-      stderr: "appliance: warning: a command keeps target=21.6°C (off step)\n",
-    }
+    expect run_command("set - fan=up", input: off_step_target)
+      == warned("01 39 b6 5c ac", kept: "target=21.6°C (off step)")
   })
 }
 
@@ -377,11 +350,8 @@ test "a step may start from a value that the model doesn't take" with scenarios 
   with_tool(() => {
     expect run_command("set - mode=up", input: between) == printed(["01 18"])
     expect run_command("set - mode=down", input: between) == printed(["01 12"])
-    expect run_command("set - mode=down", input: beyond) == CommandResult {
-      stdout: "01 78\n",
-      stderr: "appliance: warning: a command keeps fan=7 (out of range)\n",
-    }
-
+    expect run_command("set - mode=down", input: beyond)
+      == warned("01 78", kept: "fan=7 (out of range)")
     expect run_command("set - mode=up", input: beyond)
       == failed(1, "mode is already past its highest")
     expect run_command("set - fan=down", input: beyond)
@@ -590,12 +560,6 @@ test "decode and set agree with a plain model" (
       expect too_fine.exit_code == 1 and too_fine.stdout == ""
     }
   })
-}
-
-// The number of each line of the capture that a run complained of.
-fn lines_blamed(outcome: CommandResult) -> List<Int> {
-  outcome.stderr.lines()
-    .filter_map(line => (try line.strip_prefix("appliance: line ")).cut(':').0.to_int())
 }
 
 test "they agree on several settings, after repeated and damaged reports" (
