@@ -1,0 +1,121 @@
+// Compares the program with the plain model, on generated descriptors and reports.
+import server/scenarios { CommandResult, run_command }
+import ./harness { lines_blamed, with_tool }
+import ./plain_model
+
+test "decode and set agree with a plain model" (
+  steps: List<plain_model.Step>,
+  noise: u64,
+  choice: u8,
+) with scenarios {
+  var appliance = plain_model.build(steps)
+  appliance.send_every_report(noise)
+  capture = appliance.capture()
+  field = appliance.fields[choice % appliance.fields.size]
+  with_tool(() => {
+    expect run_command("decode -", input: capture) == CommandResult { stdout: appliance.status() }
+    for value in field.edge_values() {
+      for text in field.spellings(value) {
+        outcome = run_command("set - {field.name}={text}", input: capture)
+        if appliance.commands([(field, value)]) is some(expected) {
+          expect outcome == expected
+        } else {
+          expect outcome.exit_code == 1 and outcome.stdout == ""
+        }
+      }
+
+      too_fine = run_command("set - {field.name}={field.too_fine(value)}", input: capture)
+      expect too_fine.exit_code == 1 and too_fine.stdout == ""
+    }
+  })
+}
+
+test "they agree on several settings, after repeated and damaged reports" (
+  steps: List<plain_model.Step>,
+  messages: List<plain_model.Message>,
+  noise: u64,
+  first: plain_model.Request,
+  others: List<plain_model.Request>,
+) with scenarios {
+  var appliance = plain_model.build(steps)
+  (wanted, arguments) = appliance.choose([first] + others)
+
+  // Most messages leave nothing to build on, so a good copy of each report is also tried around
+  // them.
+  if each(false, true) { appliance.send_every_report(~noise) }
+  for message in messages { appliance.send(message) }
+  if each(false, true) { appliance.send_every_report(noise) }
+
+  damaged = appliance.damaged_lines()
+  with_tool(() => {
+    decoded = run_command("decode -", input: appliance.capture())
+    expect decoded.stdout == appliance.status() and lines_blamed(decoded) == damaged
+    expect decoded.exit_code == if damaged.is_empty() { 0 } else { 1 }
+
+    outcome = run_command("set -{arguments}", input: appliance.capture())
+    expect lines_blamed(outcome) == damaged
+    if appliance.commands(wanted) is some(expected) {
+      expect outcome == CommandResult { ..expected, stderr: decoded.stderr + expected.stderr }
+    } else {
+      expect outcome.exit_code == 1 and outcome.stdout == ""
+      expect outcome.stderr.contains("there's no current report")
+    }
+  })
+}
+
+test "they agree on each field's choices, and on which labels it takes" (
+  first: List<(plain_model.Label, u32)>,
+  steps: List<plain_model.Step>,
+  noise: u64,
+  which: u8,
+) with scenarios {
+  var appliance = plain_model.build([plain_model.Step.choices(first), :save] + steps)
+  appliance.send_every_report(noise)
+  capture = appliance.capture()
+  field = appliance.fields[which % appliance.fields.size]
+  with_tool(() => {
+    rows = run_command("layout -", input: capture).stdout.lines().map(row => copy row)
+    for listed in appliance.fields {
+      row = rows.first_where(row => row.contains(" {listed.name} ")) else panic("a row is missing")
+      expect row.cut_text("one of ").1 == listed.choices_text()
+    }
+
+    for label in plain_model.Label.all {
+      outcome = run_command("set - {field.name}={label.text}", input: capture)
+      if appliance.value_for(field, label) is some(value)
+          and appliance.commands([(field, value)]) is some(expected) {
+        expect outcome == expected
+      } else {
+        expect outcome.exit_code == 1 and outcome.stdout == ""
+      }
+    }
+  })
+}
+
+test "they agree on a step from each choice, and from around each end of a range" (
+  steps: List<plain_model.Step>,
+  last: List<(plain_model.Label, u32)>,
+  noise: u64,
+) with scenarios {
+  // The last two fields have the same range, without choices and then with them.
+  var appliance = plain_model.build(steps + [plain_model.Step.no_choices, :choices(last)])
+  appliance.send_every_report(noise)
+  fields = copy appliance.fields.last_items(2)
+  with_tool(() => {
+    for field in fields {
+      for present in field.edge_values() {
+        appliance.send_value(field, present)
+        for word in [plain_model.Label.up, :down] {
+          outcome = run_command("set - {field.name}={word.text}", input: appliance.capture())
+          if appliance.value_for(field, word) is some(value)
+              and appliance.commands([(field, value)]) is some(expected) {
+            expect outcome == expected
+          } else {
+            expect outcome.exit_code == 1 and outcome.stdout == ""
+            expect outcome.stderr.starts_with("appliance: {field.name} ")
+          }
+        }
+      }
+    }
+  })
+}
