@@ -3,6 +3,13 @@ import server/scenarios { CommandResult, run_command }
 import ./harness { lines_blamed, with_tool }
 import ./plain_model
 
+fn expect_refusal(outcome: CommandResult) { expect outcome.exit_code == 1 and outcome.stdout == "" }
+
+// Expects the plain model's commands and warnings, or a refusal if it has none.
+fn expect_commands(outcome: CommandResult, commands: CommandResult?) {
+  if commands is some(expected) { expect outcome == expected } else { expect_refusal(outcome) }
+}
+
 test "decode and set agree with a plain model" (
   steps: List<plain_model.Step>,
   noise: u64,
@@ -17,15 +24,10 @@ test "decode and set agree with a plain model" (
     for value in field.edge_values() {
       for text in field.spellings(value) {
         outcome = run_command("set - {field.name}={text}", input: capture)
-        if appliance.commands([(field, value)]) is some(expected) {
-          expect outcome == expected
-        } else {
-          expect outcome.exit_code == 1 and outcome.stdout == ""
-        }
+        expect_commands(outcome, appliance.commands([(field, value)]))
       }
 
-      too_fine = run_command("set - {field.name}={field.too_fine(value)}", input: capture)
-      expect too_fine.exit_code == 1 and too_fine.stdout == ""
+      expect_refusal(run_command("set - {field.name}={field.too_fine(value)}", input: capture))
     }
   })
 }
@@ -54,12 +56,10 @@ test "they agree on several settings, after repeated and damaged reports" (
 
     outcome = run_command("set -{arguments}", input: appliance.capture())
     expect lines_blamed(outcome) == damaged
-    if appliance.commands(wanted) is some(expected) {
-      expect outcome == CommandResult { ..expected, stderr: decoded.stderr + expected.stderr }
-    } else {
-      expect outcome.exit_code == 1 and outcome.stdout == ""
-      expect outcome.stderr.contains("there's no current report")
-    }
+    commands = appliance.commands(wanted)
+      .map(given => CommandResult { ..given, stderr: decoded.stderr + given.stderr })
+    expect_commands(outcome, commands)
+    if commands is none { expect outcome.stderr.contains("there's no current report") }
   })
 }
 
@@ -82,12 +82,7 @@ test "they agree on each field's choices, and on which labels it takes" (
 
     for label in plain_model.Label.all {
       outcome = run_command("set - {field.name}={label.text}", input: capture)
-      if appliance.value_for(field, label) is some(value)
-          and appliance.commands([(field, value)]) is some(expected) {
-        expect outcome == expected
-      } else {
-        expect outcome.exit_code == 1 and outcome.stdout == ""
-      }
+      expect_commands(outcome, appliance.commands_for_word(field, label))
     }
   })
 }
@@ -107,11 +102,9 @@ test "they agree on a step from each choice, and from around each end of a range
         appliance.send_value(field, present)
         for word in [plain_model.Label.up, :down] {
           outcome = run_command("set - {field.name}={word.text}", input: appliance.capture())
-          if appliance.value_for(field, word) is some(value)
-              and appliance.commands([(field, value)]) is some(expected) {
-            expect outcome == expected
-          } else {
-            expect outcome.exit_code == 1 and outcome.stdout == ""
+          commands = appliance.commands_for_word(field, word)
+          expect_commands(outcome, commands)
+          if commands is none {
             expect outcome.stderr.starts_with("appliance: {field.name} ")
           }
         }

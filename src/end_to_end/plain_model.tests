@@ -271,8 +271,13 @@ pub fn Appliance.commands(self, wanted: [(Field, Int)]) -> CommandResult? {
   CommandResult { stdout, stderr }
 }
 
+// The same, for one field that's given a word in place of a number.
+pub fn Appliance.commands_for_word(self, field: Field, word: Label) -> CommandResult? {
+  @commands([(field, try @value_for(field, word))])
+}
+
 // The value that a word stands for, as one of the field's labels or else as a step.
-pub fn Appliance.value_for(self, field: Field, word: Label) -> Int? {
+fn Appliance.value_for(self, field: Field, word: Label) -> Int? {
   if field.number_of(word) is some(number) { return number }
   if [Label.up, :down].any(label => field.number_of(label) is not none) { return none }
   present = field.read(try @latest_bits(field.settings.report))
