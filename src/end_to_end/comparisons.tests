@@ -1,7 +1,7 @@
 // Compares the program with the plain model, on generated descriptors and reports.
 import server/scenarios { CommandResult, run_command }
 import ./harness { lines_blamed, with_tool }
-import ./plain_model
+import ./plain_model { Label, Message, Piece, Request }
 
 fn expect_refusal(outcome: CommandResult) { expect outcome.exit_code == 1 and outcome.stdout == "" }
 
@@ -10,15 +10,15 @@ fn expect_commands(outcome: CommandResult, commands: CommandResult?) {
   if commands is some(expected) { expect outcome == expected } else { expect_refusal(outcome) }
 }
 
-test "decode and set agree with a plain model" (
-  steps: List<plain_model.Step>,
+test "decode and set agree with the plain model around each end of a range" (
+  pieces: List<Piece>,
   noise: u64,
-  choice: u8,
+  field_index: u8,
 ) with scenarios {
-  var appliance = plain_model.build(steps)
+  var appliance = plain_model.build(pieces)
   appliance.send_every_report(noise)
   capture = appliance.capture()
-  field = appliance.fields[choice % appliance.fields.size]
+  field = appliance.fields[field_index % appliance.fields.size]
   with_tool(() => {
     expect run_command("decode -", input: capture) == CommandResult { stdout: appliance.status() }
     for value in field.edge_values() {
@@ -32,14 +32,14 @@ test "decode and set agree with a plain model" (
   })
 }
 
-test "they agree on several settings, after repeated and damaged reports" (
-  steps: List<plain_model.Step>,
-  messages: List<plain_model.Message>,
+test "decode and set agree with the plain model after repeated and damaged reports" (
+  pieces: List<Piece>,
+  messages: List<Message>,
   noise: u64,
-  first: plain_model.Request,
-  others: List<plain_model.Request>,
+  first: Request,
+  others: List<Request>,
 ) with scenarios {
-  var appliance = plain_model.build(steps)
+  var appliance = plain_model.build(pieces)
   (wanted, arguments) = appliance.choose([first] + others)
 
   // Most messages leave nothing to build on, so a good copy of each report is also tried around
@@ -63,16 +63,16 @@ test "they agree on several settings, after repeated and damaged reports" (
   })
 }
 
-test "they agree on each field's choices, and on which labels it takes" (
-  first: List<(plain_model.Label, u32)>,
-  steps: List<plain_model.Step>,
+test "layout and set agree with the plain model on each field's choices and labels" (
+  first: List<(Label, u32)>,
+  pieces: List<Piece>,
   noise: u64,
-  which: u8,
+  field_index: u8,
 ) with scenarios {
-  var appliance = plain_model.build([plain_model.Step.choices(first), :save] + steps)
+  var appliance = plain_model.build([Piece.choices(first), :save] + pieces)
   appliance.send_every_report(noise)
   capture = appliance.capture()
-  field = appliance.fields[which % appliance.fields.size]
+  field = appliance.fields[field_index % appliance.fields.size]
   with_tool(() => {
     rows = run_command("layout -", input: capture).stdout.lines().map(row => copy row)
     for listed in appliance.fields {
@@ -80,27 +80,27 @@ test "they agree on each field's choices, and on which labels it takes" (
       expect row.cut_text("one of ").1 == listed.choices_text()
     }
 
-    for label in plain_model.Label.all {
+    for label in Label.all {
       outcome = run_command("set - {field.name}={label.text}", input: capture)
       expect_commands(outcome, appliance.commands_for_word(field, label))
     }
   })
 }
 
-test "they agree on a step from each choice, and from around each end of a range" (
-  steps: List<plain_model.Step>,
-  last: List<(plain_model.Label, u32)>,
+test "set agrees with the plain model on a step from each choice and each end of a range" (
+  pieces: List<Piece>,
+  last: List<(Label, u32)>,
   noise: u64,
 ) with scenarios {
   // The last two fields have the same range, without choices and then with them.
-  var appliance = plain_model.build(steps + [plain_model.Step.no_choices, :choices(last)])
+  var appliance = plain_model.build(pieces + [Piece.no_choices, :choices(last)])
   appliance.send_every_report(noise)
   fields = copy appliance.fields.last_items(2)
   with_tool(() => {
     for field in fields {
       for present in field.edge_values() {
         appliance.send_value(field, present)
-        for word in [plain_model.Label.up, :down] {
+        for word in [Label.up, :down] {
           outcome = run_command("set - {field.name}={word.text}", input: appliance.capture())
           commands = appliance.commands_for_word(field, word)
           expect_commands(outcome, commands)

@@ -38,9 +38,10 @@ pub table Label | text: Str {
 
 pub type Role = setting | status
 
+// A piece of a descriptor, which may take several items.
 // A range's bounds are given as distances from the ends of what its width can hold, so it fits.
 // A choice's number is given in steps above the minimum.
-pub type Step =
+pub type Piece =
   | report(Report)
   | range(Width, is_signed: Bool, above_lowest: u8, below_highest: u8)
   | step(Small)
@@ -89,21 +90,21 @@ pub type Appliance {
 // A line of the capture. It has no `bits` if it's damaged.
 data Sent { hex: Text, report: Report, bits: List<Int>? }
 
-pub fn build(steps: [Step]) -> Appliance {
+pub fn build(pieces: [Piece]) -> Appliance {
   var appliance = Appliance {}
-  appliance.take_step(:field(:setting))
-  for step in steps {
-    appliance.take_step(step)
-    appliance.take_step(:field(:setting))  // This shows what the step did.
+  appliance.add_piece(:field(:setting))
+  for piece in pieces {
+    appliance.add_piece(piece)
+    appliance.add_piece(:field(:setting))  // This shows what the piece did.
   }
 
   appliance
 }
 
-fn Appliance.take_step(edit self, step: Step) {
+fn Appliance.add_piece(edit self, piece: Piece) {
   top = @stack.size - 1
   now = copy @stack[top]
-  match step {
+  match piece {
     :report(report) => {
       @stack[top].report = report
       @add_item(0x1, report.number)
@@ -152,8 +153,8 @@ fn Appliance.take_step(edit self, step: Step) {
       @add_item(0xb, count)
     }
     :field(_) if now.choices.keys().any(number => now.remark(number) != "") => {
-      @take_step(:no_choices)  // They no longer fit the range or the step.
-      @take_step(step)
+      @add_piece(:no_choices)  // They no longer fit the range or the step.
+      @add_piece(piece)
     }
     :field(role) => {
       name = "f{@fields.size}"
