@@ -356,32 +356,32 @@ test "a step may start from a value that the model doesn't take" with scenarios 
   })
 }
 
-test "a choice that's labeled up or down is set, wherever a step would lead" with scenarios {
-  descriptor = """
-    descriptor 11 01 21 04 41 03
-    descriptor f3 00 75 70  f5 01 01 6d 69 64  f5 01 02 6c 6f 77  a1 61 d0  # up=0, mid=1, low=2
-    descriptor f6 01 03 64 6f 77 6e  a1 62 d0 e0  # b also has down=3
+// A capture with a plain fan at 3, and these values in two fields that have a choice labeled up.
+fn louvers(vane: Int, flap: Int) -> Text {
+  """
+    descriptor 11 01 21 04 41 05 a3 66 61 6e d0  # fan, 4 bits, 0 to 5
+    descriptor f3 00 75 70  f5 01 01 6d 69 64  f5 01 02 6c 6f 77  # up=0, mid=1, low=2
+    descriptor a4 76 61 6e 65 d0  # vane
+    descriptor 41 03  f6 01 03 64 6f 77 6e  a4 66 6c 61 70 d0 e0  # flap, which also has down=3
+    report 01 {vane}3 0{flap}
     """
-  capture = "{descriptor}\nreport 01 {each(0..=3)}2"
+}
+
+test "a choice that's labeled up or down is set, wherever a step would lead" with scenarios {
+  vane = each(1, 2)
+  capture = louvers(vane, flap: each(0..=3))
   with_tool(() => {
-    expect run_command("set - a=up b=up", input: capture) == printed(["01 00"])
-    expect run_command("set - b=down", input: capture) == printed(["01 32"])
-    expect run_command("set - a=down b=down", input: capture)
-      == failed(1, `a can't be "down": this model takes one of up=0, mid=1, low=2`)
+    expect run_command("set - vane=up flap=up", input: capture) == printed(["01 03 00"])
+    expect run_command("set - flap=down", input: capture) == printed(["01 {vane}3 03"])
+    expect run_command("set - fan=down vane=up flap=up", input: capture) == printed(["01 02 00"])
   })
 }
 
 test "beside a choice that's labeled up, down is an unknown label" with scenarios {
-  capture = """
-    descriptor 11 01 21 04 41 05 a3 66 61 6e d0  # fan, 4 bits, 0 to 5
-    descriptor f3 00 75 70  f5 01 01 6d 69 64  f5 01 02 6c 6f 77  # up=0, mid=1, low=2
-    descriptor a4 76 61 6e 65 d0 e0  # vane
-    report 01 13
-    """
+  capture = louvers(vane: each(1, 2), flap: each(0..=3))
   with_tool(() => {
-    expect run_command("set - fan=up vane=down", input: capture)
+    expect run_command("set - " + each("fan=up vane=down", "vane=down flap=down"), input: capture)
       == failed(1, `vane can't be "down": this model takes one of up=0, mid=1, low=2`)
-    expect run_command("set - fan=down vane=up", input: capture) == printed(["01 02"])
   })
 }
 
