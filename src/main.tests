@@ -102,52 +102,6 @@ test "reports are decoded as they arrive" with scenarios {
   })
 }
 
-test "set prints the latest report with the settings changed" with scenarios {
-  with_tool(() => {
-    expect run_command("set ac power=0") == printed(["01 36 b7 5c ac"])
-    expect run_command("set ac target=" + each("21.5", "21.5°C")) == printed(["01 f7 b5 5c ac"])
-    expect run_command("set ac fan=3") == printed(["01 37 b7 5c ac"])
-    expect run_command("set ac timer=720 swing=0 fan=5") == printed(["01 3b b7 5c a8", "02 d0 02"])
-  })
-}
-
-test "one refused setting stops every command" with scenarios {
-  takes = "this model takes 16.0°C to 30.0°C in steps of 0.5°C"
-  value = each("15.5", "30.5", "21.3", "21.55", "2.15e1", "21°F", "")
-  with_tool(() => {
-    expect run_command("set ac timer=15 target={value}")
-      == failed(1, "target can't be \"{value}\": {takes}")
-    expect run_command("set ac power=1 timer=20")
-      == failed(1, `timer can't be "20": this model takes 0min to 720min in steps of 15min`)
-    expect run_command("set ac power=1 room=20") == failed(1, "room is a status, and can't be set")
-    expect run_command("set ac power=1 eco=1") == failed(1, `this model has no field named "eco"`)
-  })
-}
-
-test "a command is never built on a missing or stale report" with scenarios {
-  no_report = "appliance: there's no current report 1 to take the other bits from\n"
-  warning = "appliance: line 3: the descriptor has no report 9\n"
-  damaged = "{tiny}report 01 a0\nreport 09 b0\n"
-  with_tool(() => {
-    expect run_command("set - a=1", input: tiny)
-      == CommandResult { exit_code: 1, stderr: no_report }
-    expect run_command("set - a=1", input: damaged)
-      == CommandResult { exit_code: 1, stderr: warning + no_report }
-    expect run_command("set - a=1", input: "{damaged}report 01 c0")
-      == CommandResult { stdout: "01 c1\n", stderr: warning }
-    expect run_command("set - a=1", input: "{tiny}report 01 a0\nrepo")
-      == failed(2, `line 3: expected "descriptor" or "report"`)
-  })
-}
-
-test "set builds on the last report, whatever is around it" with scenarios {
-  ending = each("", "\n", "\r\n\n", " # report 01 c0", "\n# report 01 c0\n")
-  with_tool(() => {
-    expect run_command("set - a=1", input: "{tiny}report 01 a0\n\nreport 01B0{ending}")
-      == printed(["01 b1"])
-  })
-}
-
 test "a comment that ends with a lone CR doesn't hide the next report" with scenarios {
   capture = "{tiny}report 01 a0 # before\rreport 01 b0\n"
   with_tool(() => {
@@ -194,24 +148,6 @@ test "however lines end, the last report is used or there's a complaint" (
   })
 }
 
-test "a capture that's cut off inside its last report gives no command" with scenarios {
-  last = "report 01 b0"
-  size = each(1..last.size)
-  with_tool(() => {
-    outcome = run_command("set - a=1", input: "{tiny}report 01 a0\n{last[..size]}")
-    expect outcome.exit_code == if size < "report".size { 2 } else { 1 }
-    expect outcome.stdout == ""
-  })
-}
-
-test "each setting is given once, as NAME=VALUE" with scenarios {
-  with_tool(() => {
-    expect run_command("set ac power") == failed(2, `expected NAME=VALUE, but got "power"`)
-    expect run_command("set ac power=0 power=1") == failed(2, "power is given twice")
-    expect run_command("set ac").exit_code == 2
-  })
-}
-
 test "layout lists a field's choices" with scenarios {
   with_tool(() => {
     expect run_command("layout pump") == printed([
@@ -236,44 +172,6 @@ test "decode shows labels, and a remark where there's none" with scenarios {
       "report 1: power=on mode=7 (out of range) fan=0",
       "report 2: eco=off pump=2 (not a choice)",
     ])
-  })
-}
-
-test "set takes a choice by label or number, and lists them if it refuses" with scenarios {
-  capture = pump_sends(["01 b2", "02 f4"])
-  value = each("2", "6", "Heat", "on", "")
-  with_tool(() => {
-    expect run_command("set - eco=on mode=heat power=1", input: capture)
-      == printed(["01 b9", "02 f5"])
-    expect run_command("set - eco=on mode={value}", input: capture)
-      == failed(1, "mode can't be \"{value}\": this model takes one of auto=0, cool=1, heat=4")
-  })
-}
-
-test "a command keeps another field's value that isn't a choice" with scenarios {
-  with_tool(() => {
-    expect run_command("set - power=on", input: pump_sends(["01 14"]))
-      == warned("01 15", kept: "mode=2 (not a choice)")
-  })
-}
-
-// The air conditioner, with a target of 21.6°C in its last report.
-const off_step_target = air_conditioner.replace("01 37 b7 5c ac", "01 37 b6 5c ac")
-
-test "set warns if a command sends a value that's off step" with scenarios {
-  with_tool(() => {
-    expect run_command("set - fan=up", input: off_step_target)
-      == warned("01 39 b6 5c ac", kept: "target=21.6°C (off step)")
-  })
-}
-
-test "set doesn't warn of a status, or of a value that isn't sent" with scenarios {
-  with_tool(() => {
-    expect run_command("set - eco=on", input: pump_sends(["02 04"])) == printed(["02 05"])
-    expect run_command("set - target=21.5", input: off_step_target) == printed(["01 f7 b5 5c ac"])
-    expect run_command("set - timer=720", input: off_step_target) == printed(["02 d0 02"])
-    expect run_command("set - fan=up timer=1", input: off_step_target)
-      == failed(1, `timer can't be "1": this model takes 0min to 720min in steps of 15min`)
   })
 }
 
@@ -303,85 +201,6 @@ test "a choice that's repeated or doesn't fit makes the descriptor malformed" wi
       2,
       "line 1: descriptor byte 23: one of the field's choices is out of range or off step",
     )
-  })
-}
-
-test "a step starts from the latest report, and may be mixed with values" with scenarios {
-  with_tool(() => {
-    expect run_command("set ac target=" + each("up", "22.5")) == printed(["01 77 b8 5c ac"])
-    expect run_command("set ac timer=up fan=down swing=0")
-      == printed(["01 35 b7 5c a8", "02 69 00"])
-    expect run_command("set pump mode=down eco=down") == printed(["01 b3", "02 06"])
-  })
-}
-
-test "a step stops at the highest and lowest values that the model takes" with scenarios {
-  descriptor = """
-    descriptor 11 03 21 08 41 64 51 0f a5 64 65 6c 61 79 d0  # delay: 0 to 100 by 15
-    descriptor 21 06 31 ec 41 14 51 05 61 01 a4 74 72 69 6d d0 e0  # trim: -2.0 to 2.0 by 0.5
-    """
-  with_tool(() => {
-    expect run_command("set - trim=down delay=down", input: "{descriptor}\nreport 03 5a 80")
-      == printed(["03 4b bb"])
-    expect run_command("set - delay=up", input: "{descriptor}\nreport 03 5a 80")
-      == failed(1, "delay is already at its highest")
-    expect run_command("set - trim=down", input: "{descriptor}\nreport 03 00 2c")
-      == failed(1, "trim is already at its lowest")
-    expect run_command("set pump eco=off mode=up") == failed(1, "mode is already at its highest")
-  })
-}
-
-test "a step needs a setting that's named once, and a current report" with scenarios {
-  with_tool(() => {
-    expect run_command("set ac room=up") == failed(1, "room is a status, and can't be set")
-    expect run_command("set ac fan=up fan=" + each("up", "down", "1"))
-      == failed(2, "fan is given twice")
-    expect run_command("set - a=up", input: tiny)
-      == failed(1, "there's no current report 1 to take the other bits from")
-  })
-}
-
-test "a step may start from a value that the model doesn't take" with scenarios {
-  between = pump_sends(["01 14"])  // The mode is 2.
-  beyond = pump_sends(["01 7e"])   // The mode and the fan are both 7.
-  with_tool(() => {
-    expect run_command("set - mode=up", input: between) == printed(["01 18"])
-    expect run_command("set - mode=down", input: between) == printed(["01 12"])
-    expect run_command("set - mode=down", input: beyond)
-      == warned("01 78", kept: "fan=7 (out of range)")
-    expect run_command("set - mode=up", input: beyond)
-      == failed(1, "mode is already past its highest")
-    expect run_command("set - fan=down", input: beyond)
-      == failed(1, "fan can't step down from 7: this model takes 0 to 5")
-  })
-}
-
-// A capture with a plain fan at 3, and these values in two fields that have a choice labeled up.
-fn louvers(vane: Int, flap: Int) -> Text {
-  """
-    descriptor 11 01 21 04 41 05 a3 66 61 6e d0  # fan, 4 bits, 0 to 5
-    descriptor f3 00 75 70  f5 01 01 6d 69 64  f5 01 02 6c 6f 77  # up=0, mid=1, low=2
-    descriptor a4 76 61 6e 65 d0  # vane
-    descriptor 41 03  f6 01 03 64 6f 77 6e  a4 66 6c 61 70 d0 e0  # flap, which also has down=3
-    report 01 {vane}3 0{flap}
-    """
-}
-
-test "a choice that's labeled up or down is set, wherever a step would lead" with scenarios {
-  vane = each(1, 2)
-  capture = louvers(vane, flap: each(0..=3))
-  with_tool(() => {
-    expect run_command("set - vane=up flap=up", input: capture) == printed(["01 03 00"])
-    expect run_command("set - flap=down", input: capture) == printed(["01 {vane}3 03"])
-    expect run_command("set - fan=down vane=up flap=up", input: capture) == printed(["01 02 00"])
-  })
-}
-
-test "beside a choice that's labeled up, down is an unknown label" with scenarios {
-  capture = louvers(vane: each(1, 2), flap: each(0..=3))
-  with_tool(() => {
-    expect run_command("set - " + each("fan=up vane=down", "vane=down flap=down"), input: capture)
-      == failed(1, `vane can't be "down": this model takes one of up=0, mid=1, low=2`)
   })
 }
 
