@@ -1,5 +1,5 @@
 // How a capture's lines are spelled, ended and ordered.
-import server/scenarios { CommandResult, run_command }
+import server/scenarios { CommandResult, run_command, write_file }
 import ./harness { failed, lines_blamed, printed, tiny, with_tool }
 
 test "spacing, case, comments and line endings don't matter" with scenarios {
@@ -22,17 +22,21 @@ test "input that isn't a capture is refused" with scenarios {
 }
 
 test "decoding stops at a second connection" with scenarios {
+  capture = "{tiny}report 01 05\n{tiny}report 01 06"
+  message = "line 3: a descriptor can't follow a report, since a capture is one connection"
   with_tool(() => {
-    message = "line 3: a descriptor can't follow a report, since a capture is one connection"
-    expect run_command("decode -", input: "{tiny}report 01 05\n{tiny}report 01 06")
+    write_file("capture", capture)
+    expect run_command("decode " + each("-", "capture"), input: capture)
       == CommandResult { ..failed(2, message), stdout: "report 1: a=5\n" }
   })
 }
 
-test "a comment that ends with a lone CR doesn't hide the next report" with scenarios {
-  capture = "{tiny}report 01 a0 # before\rreport 01 b0\n"
+test "a comment that ends with a lone CR or U+2028 doesn't hide the next report" with scenarios {
+  ending = each("\r", "\u{2028}")
+  capture = "{tiny}report 01 a0 # before{ending}report 01 b0\n"
   with_tool(() => {
-    expect run_command(each("set - a=1", "decode -"), input: capture)
+    write_file("capture", capture)
+    expect run_command(each("set - a=1", "set capture a=1", "decode -"), input: capture)
       == failed(2, "line 2: a comment has to end with LF or CR LF")
   })
 }

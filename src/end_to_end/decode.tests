@@ -1,5 +1,5 @@
 // What `decode` prints, and when.
-import server/scenarios { CommandResult, becomes_true, run_command, start_command }
+import server/scenarios { CommandResult, becomes_true, run_command, start_command, write_file }
 import ./harness { failed, printed, pump_sends, tiny, with_tool }
 
 test "decode prints each report's values" with scenarios {
@@ -45,6 +45,16 @@ test "a damaged report is named, and the rest are still decoded" with scenarios 
   with_tool(() => {
     expect run_command("decode -", input: "{tiny}report {hex}\nreport 01 05")
       == CommandResult { ..failed(1, "line 2: {message}"), stdout: "report 1: a=5\n" }
+  })
+}
+
+test "a file is decoded on both sides of a damaged report" with scenarios {
+  with_tool(() => {
+    write_file("capture", "{tiny}report 01 f3\nreport 01\nreport 01 0c\n")
+    expect run_command("decode capture") == CommandResult {
+      ..failed(1, "line 3: report 1 has 1 byte after its number, but this has 0"),
+      stdout: "report 1: a=3\nreport 1: a=12 (out of range)\n",
+    }
   })
 }
 

@@ -26,6 +26,19 @@ test "a choice that's repeated or doesn't fit makes the descriptor malformed" wi
   })
 }
 
+test "a unit that looks like more of a number makes the descriptor malformed" with scenarios {
+  capture = """
+    descriptor 11 01 21 04 41 09
+    descriptor 74 e2 80 9a 35  # a low quote and 5
+    descriptor a1 61 d0 e0
+    """
+  reason = "a unit is printable UTF-8 with no spaces, and can't look like more of a number"
+  with_tool(() => {
+    expect run_command("layout -", input: capture)
+      == failed(2, "line 2: descriptor byte 6: {reason}")
+  })
+}
+
 test "a choice's number may have a sign, decimals and a unit" with scenarios {
   hours = """
     descriptor 11 01 21 08 31 ec 41 14 51 05 61 01 71 68  # -2.0h to 2.0h in steps of 0.5h

@@ -29,9 +29,9 @@ pub fn failed(exit_code: u8, message: Str) -> CommandResult {
   CommandResult { exit_code, stderr: "appliance: {message}\n" }
 }
 
-// The outcome of a `set` whose one command keeps a value that the model doesn't take.
-pub fn warned(command: Str, kept: Str) -> CommandResult {
-  CommandResult { ..printed([command]), stderr: "appliance: warning: a command keeps {kept}\n" }
+// The outcome of a `set` whose commands keep one value that the model doesn't take.
+pub fn warned(commands: [Str], kept: Str) -> CommandResult {
+  CommandResult { ..printed(commands), stderr: "appliance: warning: a command keeps {kept}\n" }
 }
 
 // The number of each line of the capture that a run complained of.

@@ -22,6 +22,20 @@ test "set takes a choice by label or number, and lists them if it refuses" with 
   })
 }
 
+test "commands come in the descriptor's order, whatever order they're asked for in" with scenarios {
+  capture = """
+    descriptor 21 04 41 09 72 65 33  # 4 bits, 0 to 9, in the unit e3
+    descriptor 11 07 a1 61 d0 a1 62 d0  # report 7 has a and b
+    descriptor 11 01 a1 63 d0 e0  # report 1 has c
+    report 01 50
+    report 07 f0
+    """
+  with_tool(() => {
+    expect run_command("set - c=9 a=2e3", input: capture)
+      == warned(["07 f2", "01 59"], kept: "b=15e3 (out of range)")
+  })
+}
+
 test "one refused setting stops every command" with scenarios {
   takes = "this model takes 16.0°C to 30.0°C in steps of 0.5°C"
   value = each("15.5", "30.5", "21.3", "21.55", "2.15e1", "21°F", "")
@@ -80,7 +94,7 @@ test "a capture that's cut off inside its last report gives no command" with sce
 test "a command keeps another field's value that isn't a choice" with scenarios {
   with_tool(() => {
     expect run_command("set - power=on", input: pump_sends(["01 14"]))
-      == warned("01 15", kept: "mode=2 (not a choice)")
+      == warned(["01 15"], kept: "mode=2 (not a choice)")
   })
 }
 
@@ -90,7 +104,7 @@ const off_step_target = air_conditioner.replace("01 37 b7 5c ac", "01 37 b6 5c a
 test "set warns if a command sends a value that's off step" with scenarios {
   with_tool(() => {
     expect run_command("set - fan=up", input: off_step_target)
-      == warned("01 39 b6 5c ac", kept: "target=21.6°C (off step)")
+      == warned(["01 39 b6 5c ac"], kept: "target=21.6°C (off step)")
   })
 }
 

@@ -1,5 +1,5 @@
 // `set` with up or down in place of a value.
-import server/scenarios { run_command }
+import server/scenarios { CommandResult, run_command, write_file }
 import ./harness { failed, printed, pump_sends, tiny, warned, with_tool }
 
 test "a step starts from the latest report, and may be mixed with values" with scenarios {
@@ -37,6 +37,14 @@ test "a step needs a setting that's named once, and a current report" with scena
   })
 }
 
+test "a step starts from a good report that follows a damaged one" with scenarios {
+  with_tool(() => {
+    write_file("capture", "{tiny}report 01 a0\nreport 01 b\nreport 01 c4\n")
+    expect run_command("set capture a=up")
+      == CommandResult { stdout: "01 c5\n", stderr: "appliance: line 3: expected bytes in hex\n" }
+  })
+}
+
 test "a step may start from a value that the model doesn't take" with scenarios {
   between = pump_sends(["01 14"])  // The mode is 2.
   beyond = pump_sends(["01 7e"])   // The mode and the fan are both 7.
@@ -44,11 +52,24 @@ test "a step may start from a value that the model doesn't take" with scenarios 
     expect run_command("set - mode=up", input: between) == printed(["01 18"])
     expect run_command("set - mode=down", input: between) == printed(["01 12"])
     expect run_command("set - mode=down", input: beyond)
-      == warned("01 78", kept: "fan=7 (out of range)")
+      == warned(["01 78"], kept: "fan=7 (out of range)")
     expect run_command("set - mode=up", input: beyond)
       == failed(1, "mode is already past its highest")
     expect run_command("set - fan=down", input: beyond)
       == failed(1, "fan can't step down from 7: this model takes 0 to 5")
+  })
+}
+
+test "a plain number that's off step isn't rounded by a step" with scenarios {
+  capture = """
+    descriptor 11 02 21 0a 42 d0 02 51 0f 73 6d 69 6e  # 0min to 720min in steps of 15min
+    descriptor a5 74 69 6d 65 72 d0 e0  # timer
+    report 02 59 00
+    """
+  allowed = "0min to 720min in steps of 15min"
+  with_tool(() => {
+    expect run_command("set - timer=up", input: capture)
+      == failed(1, "timer can't step up from 89min: this model takes {allowed}")
   })
 }
 
