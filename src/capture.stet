@@ -1,18 +1,8 @@
 // Reads a capture: the text of one connection, with descriptor lines and then report lines.
-import codec
 import io
 import ./descriptor { Model }
 import ./lines { Lines }
-
-// These don't end a capture's lines, but Unicode says that they end a line of text.
-const other_line_endings: List<Text> = ["\r", "\u{b}", "\u{c}", "\u{85}", "\u{2028}", "\u{2029}"]
-
-// A fault after which the rest of the capture can't be trusted.
-pub data BadCapture { message: Text }
-
-// `bytes` is none if the line's hex is damaged.
-pub data Line { number: Int, kind: Kind, bytes: List<u8>? }
-pub type Kind = descriptor | report
+import ./syntax { BadCapture, Line, are_all_known, descriptor_in, reports_in }
 
 // `ahead` is the first report, which has to be read to find where the descriptor's lines end.
 // `file` is there if it's a named, ordinary file. It's kept open, since another may take its name.
@@ -23,52 +13,6 @@ pub type Capture {
   used_descriptor: List<u8> = [],
 }
   claim if @ahead is some(line) { reports_in(@lines.seen) == [line.bytes] }
-
-// The bytes of each report in these lines of text, or none where its hex is bad.
-pub spec fn reports_in(texts: [List<u8>]) -> [List<u8>?] {
-  texts.filter(text => words_in(text).first() == "report").map(text => bytes_in(text))
-}
-
-// The bytes of the descriptor in these lines of text.
-pub spec fn descriptor_in(texts: [List<u8>]) -> [u8] {
-  texts
-    .filter(text => words_in(text).first() == "descriptor")
-    .flat_map(text => bytes_in(text) else [])
-}
-
-// Whether every line is blank, a descriptor or a report. Any other may have been a newer report.
-pub spec fn are_all_known(texts: [List<u8>]) -> Bool {
-  every text in texts { is_known(text) }
-}
-
-spec fn is_known(text: [u8]) -> Bool {
-  words = words_in(text)
-  (words.is_empty() or words[0] == "descriptor" or words[0] == "report")
-    and is_one_line(text.cut('#').1 else [])
-}
-
-// Whether a comment is blank from any line ending on, so that no report can be hidden in it.
-spec fn is_one_line(comment: [u8]) -> Bool {
-  every at, byte in comment {
-    byte.is_space() or every ending in other_line_endings { not comment[..at + 1].contains(ending) }
-  }
-}
-
-spec fn words_in(text: [u8]) -> [[u8]] { text.cut('#').0.word_list() }
-
-// What the words after the first one spell in hex.
-spec fn bytes_in(text: [u8]) -> List<u8>? {
-  words = words_in(text)
-  if words.is_empty() { none } else { hex_bytes(words[1..]) }
-}
-
-spec fn hex_bytes(words: [[u8]]) -> List<u8>? {
-  if every word in words { codec.is_hex(word) } {
-    words.flat_map(word => codec.hex_decoded(word) else [])
-  } else {
-    none
-  }
-}
 
 // The reports that `next_report` has returned so far.
 pub spec fn Capture.reports_returned(self) -> [List<u8>?] {
@@ -96,7 +40,7 @@ pub fn Capture.read_model(edit self) -> Model {
   }
 
   var bytes = List<u8>(), starts = List<(Size, Int)>()  // Each line's first offset and its number.
-  while next_line(edit @lines) is some(line) {
+  while syntax.next_line(edit @lines) is some(line) {
     invariant bytes == descriptor_in(@lines.seen)
       and reports_in(@lines.seen).is_empty()
       and @ahead is none
@@ -108,7 +52,7 @@ pub fn Capture.read_model(edit self) -> Model {
     }
 
     starts.push((bytes.size, line.number))
-    bytes.extend(line.bytes else fail fault(line.number, "expected bytes in hex"))
+    bytes.extend(line.bytes else fail syntax.fault(line.number, "expected bytes in hex"))
   }
 
   if starts.is_empty() {
@@ -119,7 +63,7 @@ pub fn Capture.read_model(edit self) -> Model {
   descriptor.parse(bytes) catch e {
     (_, number) =
       starts.last_where(((start, _)) => start <= e.offset) else panic("the first line starts at 0")
-    fail fault(number, "{e}")
+    fail syntax.fault(number, "{e}")
   }
 }
 
@@ -136,12 +80,13 @@ pub fn Capture.next_report(edit self) -> Line? {
   }
 
   claim if succeeds { descriptor_in(@lines.seen) == descriptor_in(old @lines.seen) }
+
   claim if succeeds and are_all_known(old @lines.seen) { are_all_known(@lines.seen) }
 
   if @ahead.take() is some(first) { return first }
 
   // An overwrite may first show as a broken line, or as a file that ends too soon.
-  next = next_line(edit @lines) catch e {
+  next = syntax.next_line(edit @lines) catch e {
     @fail_if_changed()
     fail e
   }
@@ -149,7 +94,10 @@ pub fn Capture.next_report(edit self) -> Line? {
   if next?.kind == :report { return next }
   @fail_if_changed()
   line = try next
-  fail fault(line.number, "a descriptor can't follow a report, since a capture is one connection")
+  fail syntax.fault(
+    line.number,
+    "a descriptor can't follow a report, since a capture is one connection",
+  )
 }
 
 // If the file no longer begins with the descriptor that was used, its reports may be another
@@ -158,7 +106,8 @@ fn Capture.fail_if_changed(self) {
   file = @file else return
   is_same = has_descriptor(file.reader(max_bytes: @lines.bytes_read()), @used_descriptor) catch e {
     match e {
-      BadCapture(_) | io.Error { reason: :busy, .. } => false  // It's busy if it has just shrunk.
+      // It's busy if it has just shrunk.
+      BadCapture(_) | io.Error { reason: :busy, .. } => false
       io.Error(error) => fail error
     }
   }
@@ -170,72 +119,9 @@ fn Capture.fail_if_changed(self) {
 
 fn has_descriptor(take reader: io.Reader, expected: [u8]) -> Bool {
   var input = Lines.new(reader), found = List<u8>()
-  while next_line(edit input) is some(line) and line.kind is :descriptor {
+  while syntax.next_line(edit input) is some(line) and line.kind is :descriptor {
     found.extend(line.bytes else return false)
   }
 
   found == expected
-}
-
-// Returns the next line that isn't blank or just a comment.
-fn next_line(edit input: Lines) -> Line? {
-  claim if succeeds and result is none { input.has_ended }
-  claim if succeeds and are_all_known(old input.seen) { are_all_known(input.seen) }
-  claim if succeeds {
-    reports_in(input.seen)
-      == reports_in(old input.seen)
-        + if result is some(line) and line.kind is :report { [line.bytes] } else { [] }
-  }
-
-  claim if succeeds {
-    descriptor_in(input.seen)
-      == descriptor_in(old input.seen)
-        + if result is some(line) and line.kind is :descriptor { line.bytes else [] } else { [] }
-  }
-
-  loop {
-    invariant reports_in(input.seen) == reports_in(old input.seen)
-    invariant descriptor_in(input.seen) == descriptor_in(old input.seen)
-    invariant if are_all_known(old input.seen) { are_all_known(input.seen) }
-
-    text = try input.next()
-    if parse_line(text, input.count) is some(line) { return line }
-  }
-}
-
-// Returns none if the line is blank or just a comment.
-fn parse_line(text: [u8], number: Int) -> Line? {
-  claim succeeds == is_known(text)
-  claim if succeeds {
-    if result is some(line) {
-      words_in(text).first() == line.kind.name and line.bytes == bytes_in(text)
-    } else {
-      words_in(text).is_empty()
-    }
-  }
-
-  (content, comment) = text.cut('#')
-  trimmed = (comment else []).trim_end()  // Serial consoles may end a line with CR CR LF.
-  if other_line_endings.any(ending => trimmed.contains(ending)) {
-    fail fault(number, "a comment has to end with LF or CR LF")
-  }
-
-  words = content.words().list()
-  keyword = try words.first()
-  kind = Kind.from_name(keyword.utf8_lossy())
-    else fail fault(number, `expected "descriptor" or "report"`)
-  Line { number, kind, bytes: from_hex(words[1..]) }
-}
-
-// Each word has to be whole bytes, so that a lost digit can't shift the ones after it.
-fn from_hex(words: [[u8]]) -> List<u8>? {
-  claim result == hex_bytes(words)
-
-  var bytes = List<u8>()
-  for word in words { bytes.append(try codec.from_hex(word)) }
-  bytes
-}
-
-fn fault(line_number: Int, reason: Str) -> BadCapture {
-  BadCapture { message: "line {line_number}: {reason}" }
 }

@@ -5,11 +5,12 @@ import cli
 import io
 import system
 import unix { Stderr }
-import ./capture { BadCapture, Capture }
+import ./capture { Capture }
 import ./changes { Wanted }
 import ./descriptor
 import ./display
 import ./session { Session }
+import ./syntax { BadCapture }
 
 // Works with a capture of an appliance's connection: its descriptor, and then its status reports.
 // Give - as the capture to read standard input. A VALUE is a number, a label, up or down.
@@ -92,11 +93,11 @@ fn print_reports(edit input: Capture) -> u8 {
 
   // Every good report in the capture gets a line, and the exit code says if any was damaged.
   claim if succeeds {
-    input.lines.has_ended and capture.are_all_known(input.lines.seen)
+    input.lines.has_ended and syntax.are_all_known(input.lines.seen)
   }
 
   claim if succeeds {
-    spec messages = capture.reports_in(input.lines.seen)
+    spec messages = syntax.reports_in(input.lines.seen)
     last Capture.read_model returned model
       and io.printed() == display.reports_text(model, messages)
       and (result == 0) == session.are_all_good(model, messages)
@@ -173,15 +174,15 @@ fn read_session(edit input: Capture) -> Session {
 
   // It has the capture's own model, and has received each of its reports.
   claim if succeeds {
-    input.lines.has_ended and capture.are_all_known(input.lines.seen)
+    input.lines.has_ended and syntax.are_all_known(input.lines.seen)
   }
 
   claim if succeeds {
-    descriptor.parse(capture.descriptor_in(input.lines.seen)) returns model
+    descriptor.parse(syntax.descriptor_in(input.lines.seen)) returns model
       and identical(result.model, model)
   }
 
-  claim if succeeds { result.received == capture.reports_in(input.lines.seen) }
+  claim if succeeds { result.received == syntax.reports_in(input.lines.seen) }
 
   var appliance = Session.new(input.read_model())
   while input.next_report() is some(line) {
@@ -225,7 +226,7 @@ fn parse_assignments(assignments: [Text]) -> Wanted {
 }
 
 // Returns the report's number. If it's damaged, says so and returns none.
-fn receive(edit appliance: Session, line: capture.Line) -> u8? {
+fn receive(edit appliance: Session, line: syntax.Line) -> u8? {
   appliance.receive(line.bytes) catch damage {
     complain("line {line.number}: {damage}")
     return none
