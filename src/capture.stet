@@ -67,7 +67,7 @@ pub fn Capture.read_model(edit self) -> Model {
   }
 }
 
-// A second descriptor may be another model's, so the reports after it can't be read as this one's.
+// Returns none at the end of the capture.
 pub fn Capture.next_report(edit self) -> Line? {
   // Each report is returned once, in order, and none only at the end of the input.
   claim if succeeds {
@@ -86,18 +86,26 @@ pub fn Capture.next_report(edit self) -> Line? {
   if @ahead.take() is some(first) { return first }
 
   // An overwrite may first show as a broken line, or as a file that ends too soon.
-  next = syntax.next_line(edit @lines) catch e {
+  report = read_report(edit @lines) catch e {
     @fail_if_changed()
     fail e
   }
 
-  if next?.kind == :report { return next }
-  @fail_if_changed()
-  line = try next
-  fail syntax.fault(
-    line.number,
-    "a descriptor can't follow a report, since a capture is one connection",
-  )
+  if report is none { @fail_if_changed() }
+  report
+}
+
+// Returns none at the end of the input. A second descriptor may be another model's, so the reports
+// after it can't be read as this one's.
+fn read_report(edit input: Lines) -> Line? {
+  line = syntax.next_line(edit input) else return none
+  match line.kind {
+    :report => line
+    :descriptor => fail syntax.fault(
+      line.number,
+      "a descriptor can't follow a report, since a capture is one connection",
+    )
+  }
 }
 
 // If the file no longer begins with the descriptor that was used, its reports may be another
