@@ -2,6 +2,7 @@
 import io
 import ./descriptor { Model }
 import ./lines { Lines }
+import ./preamble
 import ./syntax { BadCapture, Line, are_all_known, descriptor_in, reports_in }
 
 // `ahead` is the first report, which has to be read to find where the descriptor's lines end.
@@ -39,32 +40,10 @@ pub fn Capture.read_model(edit self) -> Model {
     @reports_returned().is_empty() and are_all_known(@lines.seen)
   }
 
-  var bytes = List<u8>(), starts = List<(Size, Int)>()  // Each line's first offset and its number.
-  while syntax.next_line(edit @lines) is some(line) {
-    invariant bytes == descriptor_in(@lines.seen)
-      and reports_in(@lines.seen).is_empty()
-      and @ahead is none
-      and are_all_known(@lines.seen)
-
-    if line.kind is :report {
-      @ahead = line
-      break
-    }
-
-    starts.push((bytes.size, line.number))
-    bytes.extend(line.bytes else fail syntax.fault(line.number, "expected bytes in hex"))
-  }
-
-  if starts.is_empty() {
-    fail BadCapture { message: "the capture has to begin with a descriptor" }
-  }
-
-  @used_descriptor = bytes
-  descriptor.parse(bytes) catch e {
-    (_, number) =
-      starts.last_where(((start, _)) => start <= e.offset) else panic("the first line starts at 0")
-    fail syntax.fault(number, "{e}")
-  }
+  (found, first_report) = preamble.read(edit @lines)
+  @ahead = first_report
+  @used_descriptor = found.bytes
+  found.model()
 }
 
 // Returns none at the end of the capture.
@@ -126,10 +105,7 @@ fn Capture.fail_if_changed(self) {
 }
 
 fn has_descriptor(take reader: io.Reader, expected: [u8]) -> Bool {
-  var input = Lines.new(reader), found = List<u8>()
-  while syntax.next_line(edit input) is some(line) and line.kind is :descriptor {
-    found.extend(line.bytes else return false)
-  }
-
-  found == expected
+  var input = Lines.new(reader)
+  (found, _) = preamble.read(edit input)
+  found.bytes == expected
 }
