@@ -2,17 +2,12 @@
 import io
 import ./descriptor { Model }
 import ./lines { Lines }
+import ./overwrites { Watch }
 import ./preamble
-import ./syntax { BadCapture, Line, are_all_known, descriptor_in, reports_in }
+import ./syntax { Line, are_all_known, descriptor_in, reports_in }
 
 // `ahead` is the first report, which has to be read to find where the descriptor's lines end.
-// `file` is there if it's a named, ordinary file. It's kept open, since another may take its name.
-pub type Capture {
-  pub readonly lines: Lines,
-  ahead: Line? = none,
-  file: io.File? = none,
-  used_descriptor: List<u8> = [],
-}
+pub type Capture { pub readonly lines: Lines, ahead: Line?, watch: Watch? }
   claim if @ahead is some(line) { reports_in(@lines.seen) == [line.bytes] }
 
 // The reports that `next_report` has returned so far.
@@ -21,29 +16,39 @@ pub spec fn Capture.reports_returned(self) -> [List<u8>?] {
   if @ahead is none or reports.is_empty() { reports } else { reports[..reports.size - 1] }
 }
 
-// Reads standard input if there's no path.
-pub fn Capture.open(path: Path?) -> Capture {
-  file = io.open(path else return Capture { lines: Lines.new(io.stdin()) })
-  if file.stat().kind is not :file { return Capture { lines: Lines.new(file.into_reader()) } }
-  Capture { lines: Lines.new(file.reader()), file }
+// Reads a capture's descriptor. Returns its model, and the capture with every report still to come.
+pub fn open(path: Path?) -> (Model, Capture) {
+  claim if succeeds {
+    descriptor.parse(descriptor_in(result.1.lines.seen)) returns model
+      and identical(result.0, model)
+  }
+
+  // This lets a caller's claim pass those bytes to `descriptor.parse`.
+  claim if succeeds { descriptor_in(result.1.lines.seen).size <= Size.max_items() }
+
+  claim if succeeds { descriptor.has_unique_names(result.0) }
+  claim if succeeds {
+    result.1.reports_returned().is_empty() and are_all_known(result.1.lines.seen)
+  }
+
+  (reader, file) = open_input(path)
+  var input = Lines.new(reader)
+  (found, first_report) = preamble.read(edit input)
+  model = found.model()
+  watch = match take file {
+    some(open_file) => Watch { file: open_file, descriptor: found.bytes }
+    none => none
+  }
+
+  (model, Capture { lines: input, ahead: first_report, watch })
 }
 
-pub fn Capture.read_model(edit self) -> Model {
-  proved require @lines.seen.is_empty()
-
-  claim if succeeds {
-    descriptor.parse(descriptor_in(@lines.seen)) returns model and identical(result, model)
-  }
-
-  claim if succeeds { descriptor.has_unique_names(result) }
-  claim if succeeds {
-    @reports_returned().is_empty() and are_all_known(@lines.seen)
-  }
-
-  (found, first_report) = preamble.read(edit @lines)
-  @ahead = first_report
-  @used_descriptor = found.bytes
-  found.model()
+// Reads standard input if there's no path. Also returns the file if it's a named, ordinary one,
+// since only those are checked for an overwrite.
+fn open_input(path: Path?) -> (io.Reader, io.File?) {
+  file = io.open(path else return (io.stdin(), none))
+  if file.stat().kind is not :file { return (file.into_reader(), none) }
+  (file.reader(), file)
 }
 
 // Returns none at the end of the capture.
@@ -87,25 +92,6 @@ fn read_report(edit input: Lines) -> Line? {
   }
 }
 
-// If the file no longer begins with the descriptor that was used, its reports may be another
-// model's. It's read no further than before, since half of a line may have been appended.
 fn Capture.fail_if_changed(self) {
-  file = @file else return
-  is_same = has_descriptor(file.reader(max_bytes: @lines.bytes_read()), @used_descriptor) catch e {
-    match e {
-      // It's busy if it has just shrunk.
-      BadCapture(_) | io.Error { reason: :busy, .. } => false
-      io.Error(error) => fail error
-    }
-  }
-
-  if not is_same {
-    fail BadCapture { message: "the capture changed while it was being read" }
-  }
-}
-
-fn has_descriptor(take reader: io.Reader, expected: [u8]) -> Bool {
-  var input = Lines.new(reader)
-  (found, _) = preamble.read(edit input)
-  found.bytes == expected
+  if @watch is some(watch) { watch.check(@lines.bytes_read()) }
 }

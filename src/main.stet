@@ -54,56 +54,56 @@ fn main() -> u8 {
 
 fn run(command: Command) -> u8 {
   // `set` is given the settings from the command line.
-  claim before print_commands(wanted, _) {
+  claim before print_commands(_, wanted) {
     command is :set(_, assignments) and last parse_assignments(assignments) returned wanted
   }
 
   match command {
-    :layout(file) => print_layouts(open(file))
-    :decode(file) => {
-      var input = open(file)
-      print_reports(edit input)
-    }
-    :set(file, assignments) => print_commands(parse_assignments(assignments), open(file))
+    :layout(file) => print_layouts(file.path())
+    :decode(file) => print_reports(file.path())
+    :set(file, assignments) => print_commands(file.path(), parse_assignments(assignments))
   }
 }
 
-fn print_layouts(take input: Capture) -> u8 {
-  proved require input.lines.seen.is_empty()
-
-  for report, layout in input.read_model() {
+fn print_layouts(path: Path?) -> u8 {
+  (model, _) = capture.open(path)
+  for report, layout in model {
     for line in display.layout_lines(report, layout) { Console.print(line) }
   }
 
   0
 }
 
-fn print_reports(edit input: Capture) -> u8 {
-  proved require input.lines.seen.is_empty()
-
+fn print_reports(path: Path?) -> u8 {
   // Each line shows the report that has just been read, by the capture's own model.
+  claim capture.open.calls.size == 1
   claim before Console.print(text) {
-    last Capture.read_model returned model
-      and last Capture.next_report returned some(line)
-      and line.bytes is some(bytes)
-      and bytes.first() is some(report)
-      and model.get(report) is some(layout)
-      and text == display.status_text(report, layout.fields, bytes[1..])
+    any capture.open(_) returned (model, _) {
+      last Capture.next_report returned some(line)
+        and line.bytes is some(bytes)
+        and bytes.first() is some(report)
+        and model.get(report) is some(layout)
+        and text == display.status_text(report, layout.fields, bytes[1..])
+    }
   }
 
   // Every good report in the capture gets a line, and the exit code says if any was damaged.
   claim if succeeds {
-    input.lines.has_ended and syntax.are_all_known(input.lines.seen)
+    last Capture.next_report(input) returned _
+      and input.lines.has_ended
+      and syntax.are_all_known(input.lines.seen)
   }
 
   claim if succeeds {
-    spec messages = syntax.reports_in(input.lines.seen)
-    last Capture.read_model returned model
-      and io.printed() == display.reports_text(model, messages)
-      and (result == 0) == session.are_all_good(model, messages)
+    last Capture.next_report(input) returned _ and any capture.open(_) returned (model, _) {
+      spec messages = syntax.reports_in(input.lines.seen)
+      io.printed() == display.reports_text(model, messages)
+        and (result == 0) == session.are_all_good(model, messages)
+    }
   }
 
-  var appliance = Session.new(input.read_model()), exit_code = u8(0)
+  var (model, input) = capture.open(path)
+  var appliance = Session.new(model), exit_code = u8(0)
   while input.next_report() is some(line) {
     invariant appliance.received == input.reports_returned()
     invariant io.printed() == display.reports_text(appliance.model, appliance.received)
@@ -119,9 +119,7 @@ fn print_reports(edit input: Capture) -> u8 {
   exit_code
 }
 
-fn print_commands(wanted: Wanted, take input: Capture) -> u8 {
-  proved require input.lines.seen.is_empty()
-
+fn print_commands(path: Path?, wanted: Wanted) -> u8 {
   // Nothing is printed until every setting has been accepted.
   claim before Console.print(_) { changes.commands returned _ }
 
@@ -154,7 +152,7 @@ fn print_commands(wanted: Wanted, take input: Capture) -> u8 {
       and (result == 0) == (changes.commands returned _ and Stderr.write never returned :failed(_))
   }
 
-  appliance = read_session(edit input)
+  appliance = read_session(path)
   commands = changes.commands(appliance, wanted) catch refusal {
     complain("{refusal}")
     return refused
@@ -169,23 +167,31 @@ fn print_commands(wanted: Wanted, take input: Capture) -> u8 {
 }
 
 // Reads a whole capture.
-fn read_session(edit input: Capture) -> Session {
-  proved require input.lines.seen.is_empty()
-
+fn read_session(path: Path?) -> Session {
   // It has the capture's own model, and has received each of its reports.
+  claim capture.open.calls.size == 1
   claim if succeeds {
-    input.lines.has_ended and syntax.are_all_known(input.lines.seen)
+    last Capture.next_report(input) returned _
+      and input.lines.has_ended
+      and syntax.are_all_known(input.lines.seen)
   }
 
   claim if succeeds {
-    descriptor.parse(syntax.descriptor_in(input.lines.seen)) returns model
+    last Capture.next_report(input) returned _
+      and descriptor.parse(syntax.descriptor_in(input.lines.seen)) returns model
       and identical(result.model, model)
   }
 
-  claim if succeeds { result.received == syntax.reports_in(input.lines.seen) }
+  claim if succeeds {
+    last Capture.next_report(input) returned _
+      and result.received == syntax.reports_in(input.lines.seen)
+  }
 
-  var appliance = Session.new(input.read_model())
+  var (model, input) = capture.open(path)
+  var appliance = Session.new(model)
+  spec descriptor_bytes = syntax.descriptor_in(input.lines.seen)
   while input.next_report() is some(line) {
+    invariant syntax.descriptor_in(input.lines.seen) == descriptor_bytes
     invariant appliance.received == input.reports_returned()
 
     _ = receive(edit appliance, line)
@@ -232,7 +238,5 @@ fn receive(edit appliance: Session, line: syntax.Line) -> u8? {
     return none
   }
 }
-
-fn open(file: cli.FileOrDash) -> Capture { Capture.open(file.path()) }
 
 fn complain(message: Str) { Log.line("appliance: {system.unquoted_line(message)}") }
