@@ -14,14 +14,14 @@ import ./syntax { BadCapture }
 
 // Works with a capture of an appliance's connection: its descriptor, and then its status reports.
 // Give - as the capture to read standard input. A VALUE is a number, a label, up or down.
-type Command =
+type Subcommand =
   | layout(capture: cli.FileOrDash)  // print where each field lies, and the values it may have
   | decode(capture: cli.FileOrDash)  // print the values in each report
   | set(capture: cli.FileOrDash, settings: Assignments)  // print the commands for NAME=VALUE...
 
 type Assignments = List<Text> where it.size > 0
 
-Command is cli.Cli
+Subcommand is cli.Cli
 
 data BadAssignment { message: Text }
 
@@ -31,17 +31,11 @@ const bad_input: u8 = 2
 const lost_output: u8 = 101
 
 fn main() -> u8 {
-  // Nothing is added to what a command prints. `cli` prints the help.
-  claim never uses Stdout except [
-    cli.read,
-    cli.report,
-    print_layouts,
-    print_reports,
-    print_commands,
-  ]
+  // Nothing is added to what a subcommand prints. `cli` prints the help.
+  claim never uses Stdout except [cli.read, cli.report, run_layout, run_decode, run_set]
 
-  command = cli.read<Command>("appliance") catch e { return cli.report(e) }
-  run(command) catch e {
+  subcommand = cli.read<Subcommand>("appliance") catch e { return cli.report(e) }
+  run(subcommand) catch e {
     match e {
       BadCapture(bad) => complain(bad.message)
       BadAssignment(bad) => complain(bad.message)
@@ -52,20 +46,20 @@ fn main() -> u8 {
   }
 }
 
-fn run(command: Command) -> u8 {
+fn run(subcommand: Subcommand) -> u8 {
   // `set` is given the settings from the command line.
-  claim before print_commands(_, wanted) {
-    command is :set(_, assignments) and last parse_assignments(assignments) returned wanted
+  claim before run_set(_, wanted) {
+    subcommand is :set(_, assignments) and last parse_assignments(assignments) returned wanted
   }
 
-  match command {
-    :layout(file) => print_layouts(file.path())
-    :decode(file) => print_reports(file.path())
-    :set(file, assignments) => print_commands(file.path(), parse_assignments(assignments))
+  match subcommand {
+    :layout(file) => run_layout(file.path())
+    :decode(file) => run_decode(file.path())
+    :set(file, assignments) => run_set(file.path(), parse_assignments(assignments))
   }
 }
 
-fn print_layouts(path: Path?) -> u8 {
+fn run_layout(path: Path?) -> u8 {
   (model, _) = capture.open(path)
   for report, layout in model {
     for line in display.layout_lines(report, layout) { Console.print(line) }
@@ -74,7 +68,7 @@ fn print_layouts(path: Path?) -> u8 {
   0
 }
 
-fn print_reports(path: Path?) -> u8 {
+fn run_decode(path: Path?) -> u8 {
   // Each line shows the report that has just been read, by the capture's own model.
   claim capture.open.calls.size == 1
   claim before Console.print(text) {
@@ -119,7 +113,7 @@ fn print_reports(path: Path?) -> u8 {
   exit_code
 }
 
-fn print_commands(path: Path?, wanted: Wanted) -> u8 {
+fn run_set(path: Path?, wanted: Wanted) -> u8 {
   // Nothing is printed until every setting has been accepted.
   claim before Console.print(_) { changes.commands returned _ }
 
@@ -162,7 +156,7 @@ fn print_commands(path: Path?, wanted: Wanted) -> u8 {
   warnings = display.warnings(appliance.model, commands.entry_list())
   if not warnings.is_empty() and Stderr.write(warnings) is :failed(_) { return lost_output }
 
-  print_payloads(commands.entry_list())
+  print_commands(commands.entry_list())
   0
 }
 
@@ -200,7 +194,7 @@ fn read_session(path: Path?) -> Session {
   appliance
 }
 
-fn print_payloads(commands: [MapEntry<u8, List<u8>>]) {
+fn print_commands(commands: [MapEntry<u8, List<u8>>]) {
   claim io.printed() == display.commands_text(commands)
 
   for at, command in commands {
