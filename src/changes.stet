@@ -10,6 +10,9 @@ import ./stepping { Direction }
 // The value or the step that's wanted for each name, as the engineer wrote it.
 pub type Wanted = Map<Text, Text>
 
+// What to send to the appliance, to change the settings in one report.
+pub data Command { report: u8, payload: List<u8> }
+
 pub type Refusal =
   | unknown_name(Text)
   | read_only(name: Text)
@@ -37,8 +40,8 @@ pub Refusal is Shown {
   }
 }
 
-// Returns the payload to send for each report that has a wanted setting.
-pub fn commands(appliance: Session, wanted: Wanted) -> Map<u8, List<u8>> {
+// Returns a command for each report that has a wanted setting.
+pub fn commands(appliance: Session, wanted: Wanted) -> List<Command> {
   // It's refused only for an unknown name, a value that isn't accepted or a missing report.
   claim succeeds
     == ((every name, _ in wanted { has_field(appliance.model, name) })
@@ -51,23 +54,24 @@ pub fn commands(appliance: Session, wanted: Wanted) -> Map<u8, List<u8>> {
   // No affected report is left out, and no other is sent.
   claim if succeeds {
     every report: u8 {
-      result.has(report) == needs_command(appliance.model, report, wanted)
+      result.any(command => command.report == report)
+        == needs_command(appliance.model, report, wanted)
     }
   }
 
-  // The commands are in the descriptor's order.
+  // The commands are in the descriptor's order, and no report has two.
   claim if succeeds {
-    result.keys()
+    result.map(command => command.report)
       == appliance.model.keys().filter(report => needs_command(appliance.model, report, wanted))
   }
 
   // Each command has the wanted values, and the latest report's bits everywhere else.
   claim if succeeds {
-    every report, payload in result {
-      appliance.model.get(report) is some(layout)
-        and appliance.latest.get(report) is some(latest)
-        and has_wanted_values(layout.fields, wanted, latest, payload)
-        and keeps_other_bits(layout, wanted, latest, payload)
+    every command in result {
+      appliance.model.get(command.report) is some(layout)
+        and appliance.latest.get(command.report) is some(latest)
+        and has_wanted_values(layout.fields, wanted, latest, command.payload)
+        and keeps_other_bits(layout, wanted, latest, command.payload)
     }
   }
 
@@ -76,18 +80,18 @@ pub fn commands(appliance: Session, wanted: Wanted) -> Map<u8, List<u8>> {
     if not names.has(name) { fail Refusal.unknown_name(name) }
   }
 
-  var payloads = Map<u8, List<u8>>()
+  var to_send = List<Command>()
   for report, layout in appliance.model {
-    invariant payloads.keys()
+    invariant to_send.map(command => command.report)
       == appliance.model.keys()[..appliance.model.size - _rest.size()]
         .filter(done => needs_command(appliance.model, done, wanted))
 
     if not is_affected(layout, wanted) { continue }
     latest = appliance.latest.get(report) else fail Refusal.no_report(report)
-    payloads[report] = changed_payload(layout, wanted, latest)
+    to_send.push(Command { report, payload: changed_payload(layout, wanted, latest) })
   }
 
-  payloads
+  to_send
 }
 
 fn field_names(model: Model) -> Set<Text> {

@@ -1,6 +1,7 @@
 // The text that the commands print.
 import codec
 import unicode
+import ./changes { Command }
 import ./descriptor { Model, fields_in }
 import ./formats { Value }
 import ./layouts { Field, Layout }
@@ -90,14 +91,14 @@ pub proof fn label_reads_back(field: Field, label: Str, value: Int) {
   claim field_text(field, value) == " " + field.name + "=" + label
 }
 
-pub fn warnings(model: Model, commands: [MapEntry<u8, List<u8>>]) -> Text {
-  proved require every command in commands { session.fits(model, command.key, command.value) }
+pub fn warnings(model: Model, commands: [Command]) -> Text {
+  proved require every command in commands { session.fits(model, command.report, command.payload) }
 
   claim result == warnings_text(model, commands)
 
   var text = ""
   for command in commands {
-    text.add(command_warnings(model[command.key], command.value))
+    text.add(command_warnings(model[command.report], command.payload))
   }
 
   text
@@ -124,8 +125,10 @@ fn command_warnings(layout: Layout, payload: [u8]) -> Text {
 }
 
 // A line for each setting that has a value in these commands that the model doesn't take.
-pub spec fn warnings_text(model: Model, commands: [MapEntry<u8, List<u8>>]) -> [u8] {
-  commands.flat_map(command => command_warnings_text(fields_in(model, command.key), command.value))
+pub spec fn warnings_text(model: Model, commands: [Command]) -> [u8] {
+  commands.flat_map(
+    command => command_warnings_text(fields_in(model, command.report), command.payload)
+  )
 }
 
 spec fn command_warnings_text(fields: [Field], payload: [u8]) -> [u8] {
@@ -138,12 +141,12 @@ spec fn warning_text(field: Field, value: Int) -> [u8] {
 }
 
 // The report's number and then the payload, in hex.
-pub fn command_line(report: u8, payload: [u8]) -> Text {
-  claim result == command_text(report, payload)
+pub fn command_line(command: Command) -> Text {
+  claim result == command_text(command.report, command.payload)
 
-  var line = codec.hex([report])
-  for at, byte in payload {
-    invariant line == command_text(report, payload[..at])
+  var line = codec.hex([command.report])
+  for at, byte in command.payload {
+    invariant line == command_text(command.report, command.payload[..at])
 
     line.add(" " + codec.hex([byte]))
   }
@@ -152,8 +155,8 @@ pub fn command_line(report: u8, payload: [u8]) -> Text {
 }
 
 // A line for each command, in order.
-pub spec fn commands_text(commands: [MapEntry<u8, List<u8>>]) -> [u8] {
-  commands.flat_map(command => command_text(command.key, command.value) + "\n")
+pub spec fn commands_text(commands: [Command]) -> [u8] {
+  commands.flat_map(command => command_text(command.report, command.payload) + "\n")
 }
 
 spec fn command_text(report: u8, payload: [u8]) -> [u8] {

@@ -2,8 +2,8 @@ import ./formats { Format }
 import ./helpers { choices_of }
 
 test "a command is its report's number and then each byte, as two digits" {
-  expect command_line(0, []) == "00"
-  expect command_line(0xff, [0x00, 0x0a, 0xa0]) == "ff 00 0a a0"
+  expect command_line(Command { report: 0, payload: [] }) == "00"
+  expect command_line(Command { report: 0xff, payload: [0x00, 0x0a, 0xa0] }) == "ff 00 0a a0"
 }
 
 test "a choice is shown by its label alone, and any other value with one remark" {

@@ -6,7 +6,7 @@ import io
 import system
 import unix { Stderr }
 import ./capture { Capture }
-import ./changes { Wanted }
+import ./changes { Command, Wanted }
 import ./descriptor
 import ./display
 import ./session { Session }
@@ -120,7 +120,7 @@ fn run_set(path: Path?, wanted: Wanted) -> u8 {
   // Nor until there has been a warning of each value in the commands that the model doesn't take.
   claim before Console.print(_) {
     every changes.commands(appliance, _) returned commands {
-      spec warnings = display.warnings_text(appliance.model, commands.entry_list())
+      spec warnings = display.warnings_text(appliance.model, commands)
       warnings.is_empty() or any Stderr.write(text) returned :done { text == warnings }
     }
   }
@@ -132,9 +132,7 @@ fn run_set(path: Path?, wanted: Wanted) -> u8 {
   }
 
   claim if succeeds and result == 0 {
-    any changes.commands(_, _) returned commands {
-      io.printed() == display.commands_text(commands.entry_list())
-    }
+    any changes.commands(_, _) returned commands { io.printed() == display.commands_text(commands) }
   }
 
   claim if fails or result != 0 { io.printed() == "" }
@@ -153,10 +151,10 @@ fn run_set(path: Path?, wanted: Wanted) -> u8 {
   }
 
   // Unlike a log, this says whether the warnings were written.
-  warnings = display.warnings(appliance.model, commands.entry_list())
+  warnings = display.warnings(appliance.model, commands)
   if not warnings.is_empty() and Stderr.write(warnings) is :failed(_) { return lost_output }
 
-  print_commands(commands.entry_list())
+  print_commands(commands)
   0
 }
 
@@ -194,13 +192,13 @@ fn read_session(path: Path?) -> Session {
   appliance
 }
 
-fn print_commands(commands: [MapEntry<u8, List<u8>>]) {
+fn print_commands(commands: [Command]) {
   claim io.printed() == display.commands_text(commands)
 
   for at, command in commands {
     invariant io.printed() == display.commands_text(commands[..at])
 
-    Console.print(display.command_line(command.key, command.value))
+    Console.print(display.command_line(command))
   }
 }
 
