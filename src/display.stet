@@ -7,6 +7,9 @@ import ./formats { Value }
 import ./layouts { Field, Layout }
 import ./session
 
+// What each of the program's own lines on standard error begins with.
+pub const message_prefix: LogLine = "appliance: "
+
 // A heading, and then a row for each field.
 pub fn layout_lines(report: u8, layout: Layout) -> List<Text> {
   rows = layout.fields.map(field_row)
@@ -30,20 +33,22 @@ pub fn status_line(report: u8, layout: Layout, payload: [u8]) -> Text {
   for at, field in layout.fields {
     invariant line == status_text(report, layout.fields[..at], payload)
 
+    line.push(' ')
     add_field(edit line, field, field.read(payload))
   }
 
   line
 }
 
-// A value that breaks the model's own limits is shown as it was sent, with a remark.
+// Adds NAME=VALUE. A value that breaks the model's own limits is shown as it was sent, with a
+// remark.
 fn add_field(edit line: Text, field: Field, value: Value) {
   claim line == old line + field_text(field, value)
 
   if field.format.choices.label_of(value) is some(label) {
-    line.add(" {field.name}={label}")
+    line.add("{field.name}={label}")
   } else {
-    line.add(" {field.name}={field.format.show(value)}")
+    line.add("{field.name}={field.format.show(value)}")
     if field.format.violation(value) is some(violation) { line.add(" ({violation.description})") }
   }
 }
@@ -65,14 +70,14 @@ pub spec fn status_text(report: u8, fields: [Field], payload: [u8]) -> [u8] {
   "report "
     + signed_decimal(report)
     + ":"
-    + fields.flat_map(field => field_text(field, field.value_in(payload)))
+    + fields.flat_map(field => " " + field_text(field, field.value_in(payload)))
 }
 
 spec fn field_text(field: Field, value: Int) -> [u8] {
   format = field.format
-  shown = " " + field.name + "=" + fixed_point_text(value, format.decimals) + format.unit
+  shown = field.name + "=" + fixed_point_text(value, format.decimals) + format.unit
   if format.choices.items().first_where(choice => choice.number == value) is some(choice) {
-    " " + field.name + "=" + choice.label
+    field.name + "=" + choice.label
   } else if format.allows(value) {
     shown
   } else if format.is_on_step(value) {
@@ -88,7 +93,7 @@ spec fn field_text(field: Field, value: Int) -> [u8] {
 pub proof fn label_reads_back(field: Field, label: Str, value: Int) {
   require field.format.choices.has_label(label), field.format.denotes(label, value)
 
-  claim field_text(field, value) == " " + field.name + "=" + label
+  claim field_text(field, value) == field.name + "=" + label
 }
 
 pub fn warnings(model: Model, commands: [Command]) -> Text {
@@ -115,7 +120,8 @@ fn command_warnings(layout: Layout, payload: [u8]) -> Text {
 
     value = field.read(payload)
     if field.role is :setting and field.format.violation(value) is not none {
-      text.add("appliance: warning: a command keeps")
+      text.add(message_prefix)
+      text.add("warning: a command keeps ")
       add_field(edit text, field, value)
       text.add("\n")
     }
@@ -137,7 +143,7 @@ spec fn command_warnings_text(fields: [Field], payload: [u8]) -> [u8] {
 
 spec fn warning_text(field: Field, value: Int) -> [u8] {
   if field.role is :status or field.format.allows(value) { return [] }
-  "appliance: warning: a command keeps" + field_text(field, value) + "\n"
+  "appliance: warning: a command keeps " + field_text(field, value) + "\n"
 }
 
 // The report's number and then the payload, in hex.

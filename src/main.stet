@@ -231,4 +231,6 @@ fn receive(edit appliance: Session, line: syntax.Line) -> u8? {
   }
 }
 
-fn complain(message: Str) { Log.line("appliance: {system.unquoted_line(message)}") }
+fn complain(message: Str) {
+  Log.line("{display.message_prefix}{system.unquoted_line(message)}")
+}
