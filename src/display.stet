@@ -1,14 +1,14 @@
-// The text that the commands print.
+// The text that the subcommands print.
 import codec
 import unicode
 import ./changes { Command }
-import ./descriptor { Model, fields_in }
+import ./descriptor { Model }
 import ./formats { Value }
 import ./layouts { Field, Layout }
 import ./session
 
 // What each of the program's own lines on standard error begins with.
-pub const message_prefix: LogLine = "appliance: "
+pub const message_prefix: Str = "appliance: "
 
 // A heading, and then a row for each field.
 pub fn layout_lines(report: u8, layout: Layout) -> List<Text> {
@@ -42,7 +42,7 @@ pub fn status_line(report: u8, layout: Layout, payload: [u8]) -> Text {
 
 // Adds NAME=VALUE. A value that breaks the model's own limits is shown as it was sent, with a
 // remark.
-fn add_field(edit line: Text, field: Field, value: Value) {
+pub fn add_field(edit line: Text, field: Field, value: Value) {
   claim line == old line + field_text(field, value)
 
   if field.format.choices.label_of(value) is some(label) {
@@ -73,7 +73,7 @@ pub spec fn status_text(report: u8, fields: [Field], payload: [u8]) -> [u8] {
     + fields.flat_map(field => " " + field_text(field, field.value_in(payload)))
 }
 
-spec fn field_text(field: Field, value: Int) -> [u8] {
+pub spec fn field_text(field: Field, value: Int) -> [u8] {
   format = field.format
   shown = field.name + "=" + fixed_point_text(value, format.decimals) + format.unit
   if format.choices.items().first_where(choice => choice.number == value) is some(choice) {
@@ -94,56 +94,6 @@ pub proof fn label_reads_back(field: Field, label: Str, value: Int) {
   require field.format.choices.has_label(label), field.format.denotes(label, value)
 
   claim field_text(field, value) == field.name + "=" + label
-}
-
-pub fn warnings(model: Model, commands: [Command]) -> Text {
-  proved require every command in commands { session.fits(model, command.report, command.payload) }
-
-  claim result == warnings_text(model, commands)
-
-  var text = ""
-  for command in commands {
-    text.add(command_warnings(model[command.report], command.payload))
-  }
-
-  text
-}
-
-fn command_warnings(layout: Layout, payload: [u8]) -> Text {
-  require payload.size == layout.byte_count()
-
-  claim result == command_warnings_text(layout.fields, payload)
-
-  var text = ""
-  for at, field in layout.fields {
-    invariant text == command_warnings_text(layout.fields[..at], payload)
-
-    value = field.read(payload)
-    if field.role is :setting and field.format.violation(value) is not none {
-      text.add(message_prefix)
-      text.add("warning: a command keeps ")
-      add_field(edit text, field, value)
-      text.add("\n")
-    }
-  }
-
-  text
-}
-
-// A line for each setting that has a value in these commands that the model doesn't take.
-pub spec fn warnings_text(model: Model, commands: [Command]) -> [u8] {
-  commands.flat_map(
-    command => command_warnings_text(fields_in(model, command.report), command.payload)
-  )
-}
-
-spec fn command_warnings_text(fields: [Field], payload: [u8]) -> [u8] {
-  fields.flat_map(field => warning_text(field, field.value_in(payload)))
-}
-
-spec fn warning_text(field: Field, value: Int) -> [u8] {
-  if field.role is :status or field.format.allows(value) { return [] }
-  "appliance: warning: a command keeps " + field_text(field, value) + "\n"
 }
 
 // The report's number and then the payload, in hex.

@@ -11,6 +11,7 @@ import ./descriptor
 import ./display
 import ./session { Session }
 import ./syntax { BadCapture }
+import ./warnings
 
 // Works with a capture of an appliance's connection: its descriptor, and then its status reports.
 // Give - as the capture to read standard input. A VALUE is a number, a label, up or down.
@@ -120,8 +121,8 @@ fn run_set(path: Path?, wanted: Wanted) -> u8 {
   // Nor until there has been a warning of each value in the commands that the model doesn't take.
   claim before Console.print(_) {
     every changes.commands(appliance, _) returned commands {
-      spec warnings = display.warnings_text(appliance.model, commands)
-      warnings.is_empty() or any Stderr.write(text) returned :done { text == warnings }
+      spec due = warnings.due(appliance.model, commands)
+      due.is_empty() or any Stderr.write(text) returned :done { text == due }
     }
   }
 
@@ -151,8 +152,10 @@ fn run_set(path: Path?, wanted: Wanted) -> u8 {
   }
 
   // Unlike a log, this says whether the warnings were written.
-  warnings = display.warnings(appliance.model, commands)
-  if not warnings.is_empty() and Stderr.write(warnings) is :failed(_) { return lost_output }
+  warning_lines = warnings.compose(appliance.model, commands)
+  if not warning_lines.is_empty() and Stderr.write(warning_lines) is :failed(_) {
+    return lost_output
+  }
 
   print_commands(commands)
   0
@@ -232,5 +235,5 @@ fn receive(edit appliance: Session, line: syntax.Line) -> u8? {
 }
 
 fn complain(message: Str) {
-  Log.line("{display.message_prefix}{system.unquoted_line(message)}")
+  Log.line("{system.unquoted_line(display.message_prefix)}{system.unquoted_line(message)}")
 }
