@@ -2,10 +2,11 @@
 import cursor
 import ./bits { Width }
 import ./choices { Choices }
-import ./formats { Format, Step, Unit, Value }
+import ./formats { Format, Step, Value }
 import ./items { BadItem, Item, Shared }
 import ./layouts { Field, Layout, Role }
 import ./numerals { Decimals }
+import ./units { Unit }
 
 // A model's layouts by report number, in the order that the descriptor first uses them.
 pub type Model = Map<u8, Layout>

@@ -4,13 +4,11 @@
 import ./bits { Width }
 import ./choices { Choices }
 import ./numerals { Decimals }
+import ./units { Unit }
 
 // Every value that the widest field can hold, whether it's signed or not.
 pub type Value = Int where -(1 << 31) <= it < 1 << 32
 pub type Step = Int where 1 <= it < 1 << 32
-
-// A unit is written right after a number, so it mustn't read as more of that number.
-pub type Unit = Text where it.get(0) is not some('0'..='9' | '.')
 
 pub data Format {
   width: Width,

@@ -1,11 +1,11 @@
 // Splits a descriptor's bytes into items. README.md describes the encoding.
 import cursor { Cursor }
-import unicode
 import ./bits { Width }
 import ./choices { Choice }
-import ./formats { Step, Unit, Value }
+import ./formats { Step, Value }
 import ./layouts { Role }
 import ./numerals { Decimals }
+import ./units { Unit }
 
 // In the low half of an item's first byte, this means that the next byte has the data's size.
 const size_follows = 15
@@ -62,7 +62,7 @@ pub fn read(edit input: Cursor) -> Item {
     0x4 => :set(:maximum(Value.of(signed(data)) else fail BadItem.bad_bound))
     0x5 => :set(:step(Step.of(unsigned(data)) else fail BadItem.bad_step))
     0x6 => :set(:decimals(Decimals.of(unsigned(data)) else fail BadItem.bad_decimals))
-    0x7 => :set(:unit(unit(data) else fail BadItem.bad_unit))
+    0x7 => :set(:unit(units.parse(data) else fail BadItem.bad_unit))
     0x8 => without_data(:save, data)
     0x9 => without_data(:restore, data)
     0xa => :name(name(data) else fail BadItem.bad_name)
@@ -173,40 +173,4 @@ fn name(data: [u8]) -> Text? {
   is_valid =
     first.is_letter() and data.all(byte => byte.is_letter() or byte.is_digit() or byte is '_' | '-')
   if is_valid { try data.utf8() } else { none }
-}
-
-// A unit is printed between a number and the next field, so it mustn't look like part of either.
-fn unit(data: [u8]) -> Unit? {
-  declared = try data.utf8()
-  text = if declared.starts_with("1/") { declared.trim_prefix("1") } else { declared }
-  if text.chars.any(char => looks_blank(char) or char.is_unsafe_to_print()) { return none }
-  if text.char_list().first() is some(first) and not ends_number(first) { return none }
-  Unit.of(text)
-}
-
-// A joiner takes no room, and some languages need one in a word. U+2800 is the empty Braille cell.
-fn looks_blank(char: Char) -> Bool {
-  is_filler = unicode.is_default_ignorable(char) and unicode.char_width(char) > 0
-  char.is_space() or is_filler or char == '\u{2800}'
-}
-
-// Whether a reader can see that a number stops before this character.
-fn ends_number(char: Char) -> Bool {
-  if unicode.char_width(char) == 0 or looks_numeric(char) { return false }
-
-  // The normal form has a plain digit or point in place of a raised or full-width one. It says
-  // nothing about width, since it turns some visible letters into combining marks.
-  not (unicode.nfkd("{char}").char_list().first() is some(plain) and looks_numeric(plain))
-}
-
-// Whether it's a digit or another numeral, or is drawn as a point or a comma.
-fn looks_numeric(char: Char) -> Bool {
-  match char {
-    '.' | ',' => true
-    '\u{b8}' | '\u{201a}' | '\u{1d16d}' => true  // A cedilla, a low quote and a musical dot.
-    '\u{60c}' | '\u{60d}' | '\u{66b}' | '\u{66c}' | '\u{6d4}' => true  // Arabic separators.
-    '\u{701}' | '\u{702}' | '\u{a60e}' | '\u{10a50}' => true  // Full stops in other scripts.
-    '\u{318d}' | '\u{a4f8}'..='\u{a4fb}' => true  // Hangul and Lisu letters.
-    else => unicode.category(char) is :decimal_number | :other_number
-  }
 }
