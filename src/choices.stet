@@ -55,7 +55,7 @@ pub spec fn Choices.means(self, label: [u8], number: Int) -> Bool {
 }
 
 // Whether the choice repeats neither a number nor a label.
-pub spec fn Choices.is_new(self, choice: Choice) -> Bool {
+pub spec fn Choices.can_add(self, choice: Choice) -> Bool {
   not @has_number(choice.number) and not @has_label(choice.label)
 }
 
@@ -72,7 +72,7 @@ pub fn Choices.is_empty(self) -> Bool {
 }
 
 pub fn Choices.with_choice(self, choice: Choice) -> Choices {
-  proved require @is_new(choice)
+  proved require @can_add(choice)
 
   claim is_permutation(result.items(), @items() + [choice])
 
@@ -122,7 +122,7 @@ pub fn Choices.number_below(self, start: Int) -> Int? {
 }
 
 // Whether every choice is in this range, and on its step.
-pub fn Choices.fit(self, minimum: Value, maximum: Value, step: Step) -> Bool {
+pub fn Choices.are_all_on_step(self, minimum: Value, maximum: Value, step: Step) -> Bool {
   claim result == every choice in @items() {
     minimum <= choice.number <= maximum and (choice.number - minimum) % step == 0
   }

@@ -28,7 +28,7 @@ test "a list fits a range and a step just when each of its numbers does" {
   choices = numbered(numbers)
   for minimum in -7..=0 {
     for step in 1..=6 {
-      expect choices.fit(minimum, 5, step)
+      expect choices.are_all_on_step(minimum, 5, step)
         == numbers.all(number => minimum <= number <= 5 and (number - minimum) % step == 0)
     }
   }

@@ -91,7 +91,7 @@ pub fn parse(bytes: [u8]) -> Model {
   }
 
   claim before Builder.apply(builder, _) {
-    (Builder.apply never called and builder.is_new())
+    (Builder.apply never called and builder.is_untouched())
       or (last Builder.apply(previous, item) returned _
         and item is not :end
         and identical(builder, previous))
@@ -183,7 +183,7 @@ fn Builder.declare(edit self, role: Role) {
 }
 
 // Whether nothing has been declared or saved, and the settings have README.md's first values.
-spec fn Builder.is_new(self) -> Bool {
+spec fn Builder.is_untouched(self) -> Bool {
   @model.is_empty()
     and @saved.is_empty()
     and @name is none
@@ -203,7 +203,7 @@ spec fn Builder.is_new(self) -> Bool {
 // Whether this item may come next in a descriptor.
 spec fn Builder.accepts(self, item: Item) -> Bool {
   match item {
-    :set(:choice(choice)) => @settings.choices.is_new(choice)
+    :set(:choice(choice)) => @settings.choices.can_add(choice)
     :set(_) | :save => true
     :restore => @saved.size > 0
     :name(_) | :end => @name is none
@@ -214,8 +214,8 @@ spec fn Builder.accepts(self, item: Item) -> Bool {
       and @settings.width is some(width)
       and @settings.maximum is some(maximum)
       and @settings.minimum <= maximum
-      and formats.fits(width, @settings.minimum, maximum)
-      and @settings.choices.fit(@settings.minimum, maximum, @settings.step)
+      and formats.range_fits_width(width, @settings.minimum, maximum)
+      and @settings.choices.are_all_on_step(@settings.minimum, maximum, @settings.step)
   }
 }
 
@@ -262,7 +262,7 @@ spec fn bits_in(model: Model, report: u8) -> Int {
 }
 
 fn Settings.after(self, change: Shared) -> Settings {
-  proved require if change is :choice(choice) { @choices.is_new(choice) }
+  proved require if change is :choice(choice) { @choices.can_add(choice) }
 
   // An item changes its own setting, and no other.
   claim result.report == if change is :report(report) { some(report) } else { @report }
@@ -296,8 +296,8 @@ fn Settings.format(self) -> Format {
   width = @width else fail BadDeclaration.no_width
   maximum = @maximum else fail BadDeclaration.no_maximum
   if @minimum > maximum { fail BadDeclaration.empty_range }
-  if not formats.fits(width, @minimum, maximum) { fail BadDeclaration.too_narrow }
-  if not @choices.fit(@minimum, maximum, @step) { fail BadDeclaration.unfit_choice }
+  if not formats.range_fits_width(width, @minimum, maximum) { fail BadDeclaration.too_narrow }
+  if not @choices.are_all_on_step(@minimum, maximum, @step) { fail BadDeclaration.unfit_choice }
   Format {
     width,
     minimum: @minimum,

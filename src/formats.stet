@@ -18,7 +18,10 @@ pub data Format {
   decimals: Decimals = 0,
   unit: Unit = "",
   choices: Choices = Choices.new(),
-} where minimum <= maximum, fits(width, minimum, maximum), choices.fit(minimum, maximum, step)
+}
+  where minimum <= maximum,
+    range_fits_width(width, minimum, maximum),
+    choices.are_all_on_step(minimum, maximum, step)
 
 pub table Violation | description: Str {
   out_of_range      | "out of range"
@@ -27,7 +30,7 @@ pub table Violation | description: Str {
 }
 
 // A range that has negative values is stored in two's complement. Any other is unsigned.
-pub fn fits(width: Width, minimum: Value, maximum: Value) -> Bool {
+pub fn range_fits_width(width: Width, minimum: Value, maximum: Value) -> Bool {
   claim if minimum <= maximum {
     spec lowest = if minimum < 0 { -(1 << width) / 2 } else { 0 }
     result == (lowest <= minimum and maximum < lowest + (1 << width))

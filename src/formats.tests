@@ -11,10 +11,12 @@ test "steps count from the minimum, and needn't land on the maximum" {
 }
 
 test "a range has to fit its width" {
-  expect fits(8, 0, 255) and not fits(8, 0, 256)
-  expect fits(8, -128, 127) and not fits(8, -129, 0) and not fits(8, -1, 128)
-  expect fits(1, -1, 0) and not fits(1, -1, 1)
-  expect fits(32, 0, 0xffff_ffff) and fits(32, -0x8000_0000, 0x7fff_ffff)
+  expect range_fits_width(8, 0, 255) and not range_fits_width(8, 0, 256)
+  expect range_fits_width(8, -128, 127)
+    and not range_fits_width(8, -129, 0)
+    and not range_fits_width(8, -1, 128)
+  expect range_fits_width(1, -1, 0) and not range_fits_width(1, -1, 1)
+  expect range_fits_width(32, 0, 0xffff_ffff) and range_fits_width(32, -0x8000_0000, 0x7fff_ffff)
 }
 
 test "the top bit is a sign only if the minimum is negative" {

@@ -26,7 +26,7 @@ pub type Session {
   pub readonly received: ProofOnly<List<List<u8>?>> = proof_only([]),
 }
   claim has_unique_names(@model)  // So a name that's given to `set` means one field.
-  claim every report, payload in @latest { fits(@model, report, payload) }
+  claim every report, payload in @latest { is_payload_of(@model, report, payload) }
   claim every report: u8 { @latest.get(report) == current(@model, @received, report) }
 
 // The payload of the last message with this number, unless there's a damaged one after it.
@@ -57,10 +57,10 @@ pub spec fn are_all_good(model: Model, messages: [List<u8>?]) -> Bool {
 }
 
 pub spec fn is_good(model: Model, bytes: [u8]) -> Bool {
-  bytes.size > 0 and fits(model, bytes[0], bytes[1..])
+  bytes.size > 0 and is_payload_of(model, bytes[0], bytes[1..])
 }
 
-pub spec fn fits(model: Model, report: u8, payload: [u8]) -> Bool {
+pub spec fn is_payload_of(model: Model, report: u8, payload: [u8]) -> Bool {
   model.get(report) is some(layout) and payload.size == layout.byte_count()
 }
 

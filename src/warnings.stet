@@ -9,7 +9,9 @@ const opening = "{display.message_prefix}warning: a command keeps "
 
 // Returns the text for standard error, which is empty if there's nothing to warn of.
 pub fn compose(model: Model, commands: [Command]) -> Text {
-  proved require every command in commands { session.fits(model, command.report, command.payload) }
+  proved require every command in commands {
+    session.is_payload_of(model, command.report, command.payload)
+  }
 
   claim result == due(model, commands)
 
