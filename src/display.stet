@@ -53,13 +53,13 @@ pub fn add_field(edit line: Text, field: Field, value: Value) {
   }
 }
 
-// A line for each message that isn't damaged, in order.
-pub spec fn reports_text(model: Model, messages: [List<u8>?]) -> [u8] {
-  messages.flat_map(message => report_text(model, message))
+// A line for each report that isn't damaged, in order.
+pub spec fn reports_text(model: Model, raw_reports: [List<u8>?]) -> [u8] {
+  raw_reports.flat_map(raw_report => report_text(model, raw_report))
 }
 
-spec fn report_text(model: Model, message: List<u8>?) -> [u8] {
-  if message is some(bytes) and session.is_good(model, bytes) {
+spec fn report_text(model: Model, raw_report: List<u8>?) -> [u8] {
+  if raw_report is some(bytes) and session.is_good(model, bytes) {
     status_text(bytes[0], model[bytes[0]].fields, bytes[1..]) + "\n"
   } else {
     []

@@ -91,9 +91,9 @@ fn run_decode(path: Path?) -> u8 {
 
   claim if succeeds {
     last Capture.next_report(input) returned _ and any capture.open(_) returned (model, _) {
-      spec messages = syntax.reports_in(input.lines.seen)
-      io.printed() == display.reports_text(model, messages)
-        and (result == 0) == session.are_all_good(model, messages)
+      spec raw_reports = syntax.reports_in(input.lines.seen)
+      io.printed() == display.reports_text(model, raw_reports)
+        and (result == 0) == session.are_all_good(model, raw_reports)
     }
   }
 

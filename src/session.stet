@@ -19,7 +19,8 @@ pub Damage is Shown {
   }
 }
 
-// `received` has every message so far, in order.
+// `received` has every raw report so far, in order. A raw report is the bytes of its number and its
+// payload, or none if they couldn't be read.
 pub type Session {
   pub readonly model: Model,
   pub readonly latest: Map<u8, List<u8>> = Map(),
@@ -29,31 +30,31 @@ pub type Session {
   claim every report, payload in @latest { is_payload_of(@model, report, payload) }
   claim every report: u8 { @latest.get(report) == current(@model, @received, report) }
 
-// The payload of the last message with this number, unless there's a damaged one after it.
-pub spec fn current(model: Model, messages: [List<u8>?], report: u8) -> List<u8>? {
-  last = try messages.last()
+// The payload of the last report with this number, unless there's a damaged one after it.
+pub spec fn current(model: Model, raw_reports: [List<u8>?], report: u8) -> List<u8>? {
+  last = try raw_reports.last()
   bytes = try last
   if not is_good(model, bytes) { return none }
   if bytes[0] == report {
     bytes[1..]
   } else {
-    current(model, messages[..messages.size - 1], report)
+    current(model, raw_reports[..raw_reports.size - 1], report)
   }
 }
 
-// A current payload is never stale: every message after its own is a good copy of another report.
-pub proof fn current_is_never_stale(model: Model, messages: [List<u8>?], report: u8) {
-  claim if current(model, messages, report) is some(payload) {
-    any at in 0..messages.size {
-      messages[at] == [report] + payload and every later in at + 1..messages.size {
-        messages[later] is some(bytes) and is_good(model, bytes) and bytes[0] != report
+// A current payload is never stale: everything after it is a good copy of another report.
+pub proof fn current_is_never_stale(model: Model, raw_reports: [List<u8>?], report: u8) {
+  claim if current(model, raw_reports, report) is some(payload) {
+    any at in 0..raw_reports.size {
+      raw_reports[at] == [report] + payload and every later in at + 1..raw_reports.size {
+        raw_reports[later] is some(bytes) and is_good(model, bytes) and bytes[0] != report
       }
     }
   }
 }
 
-pub spec fn are_all_good(model: Model, messages: [List<u8>?]) -> Bool {
-  every message in messages { message is some(bytes) and is_good(model, bytes) }
+pub spec fn are_all_good(model: Model, raw_reports: [List<u8>?]) -> Bool {
+  every raw_report in raw_reports { raw_report is some(bytes) and is_good(model, bytes) }
 }
 
 pub spec fn is_good(model: Model, bytes: [u8]) -> Bool {
@@ -70,15 +71,15 @@ pub fn Session.new(take model: Model) -> Session {
   Session { model }
 }
 
-// Takes in a report, which is none if it couldn't be read, and returns its number.
-pub fn Session.receive(edit self, message: [u8]?) -> u8 {
-  claim succeeds == (message is some(bytes) and is_good(@model, bytes))
-  claim @received == old @received + [message]
+// Takes in a raw report, and returns its number.
+pub fn Session.receive(edit self, raw_report: [u8]?) -> u8 {
+  claim succeeds == (raw_report is some(bytes) and is_good(@model, bytes))
+  claim @received == old @received + [raw_report]
   claim identical(@model, old @model)
 
   // A good report replaces the one with its number, and no other.
   claim if succeeds {
-    message is some(bytes) and result == bytes[0] and @latest.get(result) == bytes[1..]
+    raw_report is some(bytes) and result == bytes[0] and @latest.get(result) == bytes[1..]
   }
 
   claim if succeeds {
@@ -90,8 +91,8 @@ pub fn Session.receive(edit self, message: [u8]?) -> u8 {
   // A damaged one may have been a newer copy of any report, since its number can't be trusted.
   claim if fails { @latest.is_empty() }
 
-  @received = proof_only(@received + [message])
-  (report, payload) = split_report(@model, message) catch damage {
+  @received = proof_only(@received + [raw_report])
+  (report, payload) = split_report(@model, raw_report) catch damage {
     @latest.clear()
     fail damage
   }
@@ -100,8 +101,8 @@ pub fn Session.receive(edit self, message: [u8]?) -> u8 {
   report
 }
 
-fn split_report(model: Model, message: [u8]?) -> (u8, [u8]) {
-  bytes = message else fail Damage.not_hex
+fn split_report(model: Model, raw_report: [u8]?) -> (u8, [u8]) {
+  bytes = raw_report else fail Damage.not_hex
   report = bytes.first() else fail Damage.empty
   layout = model.get(report) else fail Damage.unknown_report(report)
   payload = bytes[1..]

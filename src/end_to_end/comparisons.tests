@@ -1,7 +1,7 @@
 // Compares the program with the plain model, on generated descriptors and reports.
 import server/scenarios { CommandResult, run_command }
 import ./harness { lines_blamed, with_tool }
-import ./plain_model { Label, Message, Piece, Request }
+import ./plain_model { Arrival, Label, Piece, Request }
 
 fn expect_refusal(outcome: CommandResult) { expect outcome.exit_code == 1 and outcome.stdout == "" }
 
@@ -34,7 +34,7 @@ test "decode and set agree with the plain model around each end of a range" (
 
 test "decode and set agree with the plain model after repeated and damaged reports" (
   pieces: List<Piece>,
-  messages: List<Message>,
+  arrivals: List<Arrival>,
   noise: u64,
   first: Request,
   others: List<Request>,
@@ -42,10 +42,10 @@ test "decode and set agree with the plain model after repeated and damaged repor
   var appliance = plain_model.build(pieces)
   (wanted, arguments) = appliance.choose([first] + others)
 
-  // Most messages leave nothing to build on, so a good copy of each report is also tried around
+  // Most arrivals leave nothing to build on, so a good copy of each report is also tried around
   // them.
   if each(false, true) { appliance.send_every_report(~noise) }
-  for message in messages { appliance.send(message) }
+  for arrival in arrivals { appliance.send(arrival) }
   if each(false, true) { appliance.send_every_report(noise) }
 
   damaged = appliance.damaged_lines()

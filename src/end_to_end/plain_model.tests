@@ -54,8 +54,8 @@ pub type Piece =
   | padding(Small)
   | field(Role)
 
-// A `repeat` is the line before it once more.
-pub type Message = good(Report, noise: u64) | repeat | damaged(Report, Damage)
+// How a report arrives. A `repeat` is the line before it once more.
+pub type Arrival = good(Report, noise: u64) | repeat | damaged(Report, Damage)
 pub type Damage = lost_digit | not_hex | empty | unknown_number | too_short | too_long
 
 // A setting to ask for: which one, and which of its choices or how many steps above its minimum.
@@ -172,8 +172,8 @@ fn Appliance.add_item(edit self, tag: Int, number: Int) {
 
 fn number_hex(number: Int) -> Text { codec.hex(u64.wrap(number).le_bytes()[..5]) }
 
-pub fn Appliance.send(edit self, message: Message) {
-  match message {
+pub fn Appliance.send(edit self, arrival: Arrival) {
+  match arrival {
     :good(report, noise) => {
       bits = @payload(report, noise)
       is_known = @bit_counts.has(report)
