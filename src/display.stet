@@ -8,7 +8,10 @@ import ./layouts { Field, Layout }
 import ./session
 
 // What each of the program's own lines on standard error begins with.
-pub const message_prefix: Str = "appliance: "
+pub const message_prefix: LogLine = "appliance: "
+
+// Starting with this much room saves growing a line for each of its first fields.
+const typical_line_bytes = 80
 
 // A heading, and then a row for each field.
 pub fn layout_lines(report: u8, layout: Layout) -> List<Text> {
@@ -29,7 +32,9 @@ pub fn status_line(report: u8, layout: Layout, payload: [u8]) -> Text {
 
   claim result == status_text(report, layout.fields, payload)
 
-  var line = "report {report}:"
+  var line = ""
+  line.reserve(typical_line_bytes)
+  line.add("report {report}:")
   for at, field in layout.fields {
     invariant line == status_text(report, layout.fields[..at], payload)
 

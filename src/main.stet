@@ -235,5 +235,5 @@ fn receive(edit appliance: Session, line: syntax.Line) -> u8? {
 }
 
 fn complain(message: Str) {
-  Log.line("{system.unquoted_line(display.message_prefix)}{system.unquoted_line(message)}")
+  Log.line("{display.message_prefix}{system.unquoted_line(message)}")
 }

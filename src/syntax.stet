@@ -103,7 +103,7 @@ fn parse_line(text: [u8], number: Int) -> Line? {
 
   words = content.words().list()
   keyword = try words.first()
-  kind = Kind.from_name(keyword.utf8_lossy())
+  kind = Kind.all.first_where(known => known.name == keyword)
     else fail fault(number, `expected "descriptor" or "report"`)
   Line { number, kind, bytes: from_hex(words[1..]) }
 }
