@@ -20,8 +20,6 @@
 10. `set` never gives a command with a setting that the model doesn't take, without warning me.
 
 ## Other rules
-- A report is damaged if its hex is bad, or its number or size doesn't match the descriptor. `set`
-  warns of each damaged report, and still succeeds if it has the ones that it needs.
 - A line that's neither `descriptor` nor `report`, or a descriptor after a report, stops the run.
 - A line ends with LF or CR LF. Any other line break in a comment, such as a lone CR or U+2028, stops
   the run, since it could hide a report. CRs and form feeds count as spaces outside a comment, and

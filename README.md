@@ -1,12 +1,36 @@
 # appliance
 
-An appliance describes its own controls when it connects. This command reads that descriptor, works
-out the bit layout of each report, decodes the status reports that follow, and gives the exact bytes
-that change a setting on that model.
+Each model of an appliance has different controls, so it sends a *descriptor* of them when it
+connects. It then sends *reports*, which hold the present value of each *field*. A field is either a
+*setting*, which can be changed, or a *status*, which can only be read.
 
-Build it with `stet build`, which writes tmp/main. The examples call that file `appliance`.
+This program is for the engineers who work with such appliances. It works out from the descriptor
+where each field lies, decodes the reports, and prints the exact bytes of the *command* that changes
+a setting on that model. It doesn't talk to the appliance itself.
 
-    $ appliance layout examples/air-conditioner.txt
+## Getting started
+The program reads a *capture*, which is a text file of what an appliance sent during one connection.
+A capture has `descriptor` lines, whose bytes are joined, and then a `report` line for each report.
+The bytes are in hex, and `#` begins a comment. This is a small one:
+
+    descriptor 11 01 21 04 41 09  # Report 1 has fields of 4 bits that go up to 9.
+    descriptor a1 61 d0 e0        # Its one field is the setting "a".
+    report 01 03                  # The value of "a" is 3.
+
+The examples below use [examples/air-conditioner.txt](examples/air-conditioner.txt), whose comments
+explain its descriptor. Run them from the top of the project after `stet build`, which writes the
+program to tmp/main.
+
+`decode` prints the values in each report.
+
+    $ tmp/main decode examples/air-conditioner.txt
+    report 1: power=0 fan=1 target=22.0°C room=-3.5°C swing=0
+    report 2: timer=90min
+    report 1: power=1 fan=3 target=22.0°C room=18.5°C swing=1
+
+`layout` prints where each field lies, and the values that it may have.
+
+    $ tmp/main layout examples/air-conditioner.txt
     report 1: 4 bytes
       bit 0       power   setting  0 to 1
       bits 1-3    fan     setting  1 to 5
@@ -16,53 +40,109 @@ Build it with `stet build`, which writes tmp/main. The examples call that file `
     report 2: 2 bytes
       bits 0-9  timer  setting  0min to 720min in steps of 15min
 
-    $ appliance decode examples/air-conditioner.txt
-    report 1: power=0 fan=1 target=22.0°C room=-3.5°C swing=0
-    report 2: timer=90min
-    report 1: power=1 fan=3 target=22.0°C room=18.5°C swing=1
+`set` prints one command for each report that has a setting that you name. The command is the latest
+copy of that report, with just those settings changed. If the model doesn't take one of your values,
+`set` refuses and prints no command at all.
 
-    $ appliance set examples/air-conditioner.txt target=21.5 timer=720min
+    $ tmp/main set examples/air-conditioner.txt target=21.5 timer=720min
     01 f7 b5 5c ac
     02 d0 02
 
-    $ appliance set examples/air-conditioner.txt target=21.3
+    $ tmp/main set examples/air-conditioner.txt target=21.3
     appliance: target can't be "21.3": this model takes 16.0°C to 30.0°C in steps of 0.5°C
 
-Give `-` as the capture to read standard input. `decode` prints each report as it arrives. `set`
-prints one command for each report that has a named setting.
+Give `-` as the capture to read standard input. `decode` prints each report as it arrives.
 
-A command keeps the reported value of each field that you didn't name. If that's a setting, and its
-value is out of range, off step or not a choice, `set` first warns of it on standard error, and still
-exits with 0. If the warning can't be written, there's no command.
+## Values and warnings
+A number is an optional `+` or `-`, and then digits with at most one point, so `21`, `+21`, `21.` and
+`021.00` are all the same. It has no exponent. Its unit may be left out, but any other unit is
+refused, since units are never converted. In place of a number, `set` also takes the label of a
+[choice](#choices), or a [step](#steps).
+
+If a report has a value that the model doesn't take, `decode` shows it as it was sent, with the first
+of these remarks that applies: `(out of range)`, `(off step)` or `(not a choice)`. That isn't an error.
+
+A command keeps the reported value of each field that you didn't name. If that's a setting, and the
+model doesn't take its value, `set` first warns of it on standard error, and still exits with 0. If
+the warning can't be written, there's no command.
 
     appliance: warning: a command keeps target=21.6°C (off step)
 
-A number is an optional `+` or `-`, and then digits with at most one point, so `21`, `+21`, `21.` and
-`021.00` are all the same. It has no exponent. Its unit may be left out, but any other unit is refused.
+## Choices
+A field may have *choices*, each of which gives a value a label. Such a field takes only those values.
 
+    $ tmp/main layout examples/heat-pump.txt
+    report 1: 1 byte
+      bit 0     power  setting  one of off=0, on=1
+      bits 1-3  mode   setting  one of auto=0, cool=1, heat=4
+      bits 4-6  fan    setting  0 to 5
+    report 2: 1 byte
+      bit 0     eco   setting  one of off=0, on=1
+      bits 1-2  pump  status   one of off=0, on=1, fault=3
+
+    $ tmp/main decode examples/heat-pump.txt
+    report 1: power=off mode=2 (not a choice) fan=1
+    report 2: eco=on pump=fault
+    report 1: power=on mode=heat fan=3
+
+    $ tmp/main set examples/heat-pump.txt mode=cool eco=0
+    01 b3
+    02 06
+
+    $ tmp/main set examples/heat-pump.txt mode=2
+    appliance: mode can't be "2": this model takes one of auto=0, cool=1, heat=4
+
+`set` takes a choice's number, or its label in the same case and with no unit, and refuses any other
+value.
+
+## Steps
+In place of a value, `set` takes `up` or `down`, in lower case and with nothing after it. A step starts
+from the field's value in the latest report. A plain number moves by its step, and a field with
+choices goes to the one with the next higher or lower number. The command is the same as if you had
+typed the new value, and steps may be mixed with ordinary values.
+
+    $ tmp/main set examples/air-conditioner.txt target=up    # from 22.0°C to 22.5°C
+    01 77 b8 5c ac
+
+    $ tmp/main set examples/heat-pump.txt mode=down eco=off  # from heat to cool
+    01 b3
+    02 06
+
+    $ tmp/main set examples/heat-pump.txt mode=up
+    appliance: mode is already at its highest
+
+If a field has a choice that's labeled `up` or `down`, neither word is a step. One that's a label sets
+its choice, and one that isn't is refused like any unknown label.
+
+A plain number is never rounded. So if the report's value is off step, or more than a step out of
+range, a step is refused, and you have to type the value that you want.
+
+A step looks through all of its field's choices, so thousands of steps through huge lists are slow.
+
+## Exit codes
 | Exit code | Meaning |
 |-|-|
-| 0 | Done |
-| 1 | `set` refused, and printed no command, or `decode` met a damaged report and went on |
-| 2 | The command line, the capture or its descriptor is malformed, or the file changed or can't be read |
-| 101 | The output, or a warning about a command, couldn't be written |
-| 141 | The pipe that it was writing to was closed, as by `head` |
+| 0 | The job was done. |
+| 1 | `set` refused, and printed no command, or `decode` met a damaged report and went on. |
+| 2 | The command line, the capture or its descriptor is malformed, or the file changed or can't be read. |
+| 101 | The output, or a warning about a command, couldn't be written. |
+| 141 | The pipe that it was writing to was closed, as by `head`. |
 
-## Captures
-A capture is the text of one connection: `descriptor` lines, whose bytes are joined, and then a
-`report` line for each report. The bytes are in hex, and `#` begins a comment.
-[examples/air-conditioner.txt](examples/air-conditioner.txt) explains each of its items.
-The byte format is the maker's.
+## Reports and commands
+The byte format is the maker's. A report is its number and then a payload, and a command has the same
+form. Fields are packed into the payload in the order they're declared, from the lowest bit of its
+first byte, and the payload is rounded up to whole bytes.
 
-A report is its number and then a payload. A command has the same form. Fields are packed into the
-payload in the order they're declared, from the lowest bit of its first byte, and the payload is
-rounded up to whole bytes.
+A report is *damaged* if its hex is bad, or its number or size doesn't match the descriptor. Both
+`decode` and `set` name its line on standard error, and go on. Since it may have been a newer copy of
+any report, `set` only builds on reports that came after it, and refuses if one that it needs didn't.
 
 Neither a report nor a command has a checksum or a sequence number. So a garbled report of the right
 size can't be detected: `decode` shows its wrong values, and `set` copies its wrong bits.
 Nor can `set` notice a report that's lost without trace, as when a serial port's timeout ends the
 input early. It then builds on an older one.
 
+## A capture that changes during a run
 Once `decode` or `set` has read the reports of a named, ordinary file, to its end or to a fault that
 stops the run, it checks that the file still begins with the descriptor that it used. If not, it says
 that the capture changed and exits with 2. `set` then prints no command. What `decode` has printed
@@ -70,9 +150,10 @@ stays, and may be wrong. An overwrite that leaves the same descriptor may go unn
 append to the file, or to rename another over it. Pipes, devices and standard input aren't checked.
 
 ## Descriptors
-The high four bits of an item's first byte are its tag, and the low four are the size of the data
-that follows. A size of 15 means that the next byte has the real size. A number is little-endian, in
-up to five bytes. Only a minimum, a maximum or a choice is signed, so a maximum of 255 is `42 ff 00`.
+A descriptor is a sequence of *items*. The high four bits of an item's first byte are its tag, and the
+low four are the size of the data that follows. A size of 15 means that the next byte has the real
+size. A number is little-endian, in up to five bytes. Only a minimum, a maximum or a choice is signed,
+so a maximum of 255 is `42 ff 00`.
 
 | Tag | Item | Data | At first |
 |-|-|-|-|
@@ -96,71 +177,23 @@ Items 1 to 7 and the list of choices are the shared settings. Each field needs a
 has, and a range that fits its width. It's stored in two's complement if its minimum is negative, and
 is otherwise unsigned.
 
-A unit that begins with `1/` is taken without its `1`, in all three commands. So with `1/min`, 1200 is
-shown as `1200/min`, and typed as that or `1200`. Typing `12001/min` means 12001.
+A unit that begins with `1/` is taken without its `1`, by `layout`, `decode` and `set`. So with
+`1/min`, 1200 is shown as `1200/min`, and typed as that or `1200`. Typing `12001/min` means 12001.
 
 There's no fixed list of units, so ones such as `e3`, `-5`, `/2`, `·5` and the letter `O` are
 accepted. The program shows and takes the right number, but a person may misread it: with the unit
 `e3`, the value 2 is shown as `2e3`, and typing that means 2. The list of characters that look like
 a digit, point or comma is made by hand, and isn't complete.
 
-## Choices
-A choice names a value, so `f4 01 01 6f 6e` says that 1 is `on`. A field takes the list of choices as
-it stands when the field is declared. If the list is empty, the field is a plain number. A descriptor
-is malformed if a choice repeats a number or a label that's in the list, or if a field is declared
-while a choice is outside its range or off its step. A list that no field takes needn't fit either.
+The choice item `f4 01 01 6f 6e` says that 1 is `on`. A field takes the list of choices as it stands
+when the field is declared. If the list is empty, the field is a plain number. A descriptor is
+malformed if a choice repeats a number or a label that's in the list, or if a field is declared while
+a choice is outside its range or off its step. A list that no field takes needn't fit either.
 
-    $ appliance layout examples/heat-pump.txt
-    report 1: 1 byte
-      bit 0     power  setting  one of off=0, on=1
-      bits 1-3  mode   setting  one of auto=0, cool=1, heat=4
-      bits 4-6  fan    setting  0 to 5
-    report 2: 1 byte
-      bit 0     eco   setting  one of off=0, on=1
-      bits 1-2  pump  status   one of off=0, on=1, fault=3
-
-    $ appliance decode examples/heat-pump.txt
-    report 1: power=off mode=2 (not a choice) fan=1
-    report 2: eco=on pump=fault
-    report 1: power=on mode=heat fan=3
-
-    $ appliance set examples/heat-pump.txt mode=cool eco=0
-    01 b3
-    02 06
-
-    $ appliance set examples/heat-pump.txt mode=2
-    appliance: mode can't be "2": this model takes one of auto=0, cool=1, heat=4
-
-`decode` shows a value with no label as a number, with one remark: `(out of range)`, else
-`(off step)`, else `(not a choice)`. A remark isn't an error. `set` takes a choice's number, or its
-label in the same case and with no unit, and refuses any other value.
-
-## Steps
-In place of a value, `set` takes `up` or `down`, in lower case and with nothing after it. A step starts
-from the field's value in the latest report. A plain number moves by its step, and a field with
-choices goes to the one with the next higher or lower number. The command is the same as if you had
-typed the new value, and steps may be mixed with ordinary values.
-
-    $ appliance set examples/air-conditioner.txt target=up    # from 22.0°C to 22.5°C
-    01 77 b8 5c ac
-
-    $ appliance set examples/heat-pump.txt mode=down eco=off  # from heat to cool
-    01 b3
-    02 06
-
-    $ appliance set examples/heat-pump.txt mode=up
-    appliance: mode is already at its highest
-
-If a field has a choice that's labeled `up` or `down`, neither word is a step. One that's a label sets
-its choice, and one that isn't is refused like any unknown label.
-
-A plain number is never rounded. So if the report's value is off step, or more than a step out of
-range, a step is refused, and you have to type the value that you want.
-
-## What's proved, and what's only tested
+## What's proved
 The rules below are proved for every input, unless the run crashes. The proofs cover the work from the
-capture's lines and your NAME=VALUE arguments to the text that's ready to print. They take the lines
-as they're read, and noticing that the file was overwritten during a run is only tested.
+capture's lines, as they were read, and your NAME=VALUE arguments to the text that's ready to print.
+`stet prove --thorough` checks them.
 
 The program's own code is proved to crash only if a report has over 2^56 bits, the count of lines
 overflows, or it can't find the line to blame for a malformed descriptor. That leaves out the
@@ -179,7 +212,7 @@ libraries, and running out of memory or stack.
 - Within a field, a label means just the number that its item gave it, to both `set` and `decode`.
   What's set by a label decodes as that label.
 - The list that's made for `layout` and for refusals has each label with its own number, lowest
-  first. Joining and printing it are only tested.
+  first.
 
 **Steps**
 - A step starts from the field's value in the latest report, and goes one step or one choice in the
@@ -222,16 +255,20 @@ libraries, and running out of memory or stack.
 - It's also refused if a field has a name that's taken, a range that's empty or too wide for its
   bits, or a choice that's out of range or off step.
 
-These are only tested:
-- parsing the command line, choosing the command, opening the capture and splitting it into lines
-- that a valid capture or descriptor is never refused as malformed, and which names, labels and
-  units are valid
-- that the list of line breaks that a comment may not have is complete
-- that `set` warns of no other value
-- what `layout` prints, the other messages and the exit codes
+## What's only tested
+No proof covers these parts. `stet test --thorough --scripts` runs their tests.
+- The program parses its command line, chooses `layout`, `decode` or `set`, opens the capture and
+  splits it into lines.
+- It notices that the capture's file was overwritten during a run.
+- It never refuses a valid capture or descriptor as malformed, and it tells valid names, labels and
+  units from invalid ones.
+- It knows every line break that could hide a report in a comment.
+- `set` warns of no value other than those above.
+- What `layout` prints is right, and so is the way that a list of choices is joined and printed.
+- The other messages and the exit codes are right.
 
 The tests compare `decode`, `set` and the choices in `layout` with a plain model that shares no code
 with them. It generates descriptors with decimals, units, choices and status fields, reports that are
-repeated or damaged, steps, and several settings at once. They also run 100,000 fields, 100,000 choices
-and a million reports through the built program. Others overwrite, add to or replace a capture just
-before each file operation of a run.
+repeated or damaged, steps, and several settings at once. Other tests overwrite, add to or replace a
+capture just before each file operation of a run. A script runs 100,000 fields, 100,000 choices and a
+million reports through the built program.
