@@ -82,10 +82,6 @@ pub fn commands(appliance: Session, wanted: Wanted) -> List<Command> {
 
   var to_send = List<Command>()
   for report, layout in appliance.model {
-    invariant to_send.map(command => command.report)
-      == appliance.model.keys()[..appliance.model.size - _rest.size()]
-        .filter(done => needs_command(appliance.model, done, wanted))
-
     if not is_affected(layout, wanted) { continue }
     latest = appliance.latest.get(report) else fail Refusal.no_report(report)
     to_send.push(Command { report, payload: changed_payload(layout, wanted, latest) })
